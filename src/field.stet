@@ -16,6 +16,9 @@ const scoop_radius = 2
 // It throws the sand this many columns from its hub.
 const throw_distance = 5
 
+// It can't lift sand by this many units, so a wheel that's buried behind its own pile stays there.
+const highest_throw = 36
+
 // It disturbs nothing that's more than this many columns from its hub.
 pub const reach = 10
 
@@ -91,6 +94,8 @@ pub fn Field.new(take columns: List<Column>) -> Field {
 // The index of the column that's under the position `x`.
 pub fn column_at(x: Int) -> Int { x.floor_div(column_width) }
 
+pub fn Field.length(self) -> Int { @columns.size * column_width }
+
 pub fn Field.ground_at(self, x: Int) -> Ground { @columns[column_at(x)].ground() }
 
 // The height of the bottom of a wheel at `x`. Sand gives under a wheel, so this is an average over
@@ -158,7 +163,13 @@ pub fn Field.scoop(edit self, hub: Int, direction: Direction) {
     if index < hub - reach or index > hub + reach { is_undisturbed(old self, self, index) }
   }
 
-  @move_unit(@column_to_scoop(hub), hub - direction.sign * throw_distance)
+  // Even a wheel that's too deep to throw any sand loosens what it's on.
+  @columns[hub].is_packed = false
+
+  source = @column_to_scoop(hub)
+  pile = hub - direction.sign * throw_distance
+  if @columns[pile].top() - @columns[source].top() < highest_throw { @move_unit(source, pile) }
+
   for index in hub - reach..hub + reach {
     step = @columns[index + 1].top() - @columns[index].top()
     if step > steepest_step { @move_unit(index + 1, index) }

@@ -16,9 +16,9 @@ test "a scoop takes one unit from under the wheel and drops it behind" {
 
 test "spinning digs a hole with a pile behind it" {
   field = after_scoops(100, :forward)
-  expect field.wheel_height(50 * column_width) < -70 * millimeter
+  expect field.wheel_height(50 * column_width) < -50 * millimeter
   expect field.columns[45].top() > 15
-  expect field.slope(52 * column_width) > 200 and field.slope(48 * column_width) < -200
+  expect field.slope(52 * column_width) >= 200 and field.slope(48 * column_width) <= -200
 }
 
 test "the banks slide, so a hole doesn't become a shaft" {

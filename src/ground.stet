@@ -5,7 +5,7 @@
 pub table Ground | title: Str    | friction: Int | resistance: Int | softness: Int {
   rock           | "rock"        | 90            | 2               | 0
   crust          | "crust"       | 66            | 3               | 20
-  packed         | "packed sand" | 52            | 4               | 50
+  packed         | "packed sand" | 50            | 4               | 50
   sand           | "sand"        | 44            | 6               | 70
   drift          | "soft drift"  | 28            | 9               | 100
   churned        | "churned"     | 26            | 9               | 100

@@ -1,0 +1,119 @@
+// The rover as a whole: three pairs of wheels push one body along the field.
+import arrays
+import ./controls { Controls }
+import ./field { Field, follows_from, is_undisturbed }
+import ./ground { Ground, Load, grip, rolling_resistance }
+import ./suspension { Pair, Stance, mass }
+import ./units { meter, millimeter, slope_scale, ticks_per_second }
+import ./wheel { Wheel, speed_change }
+
+// Plowing through sand costs this many newtons at a meter a second, and grows with its square.
+const drag = 1300
+
+// The rover can't come closer than this to either end of the field.
+pub const end_margin = 4 * meter
+
+// Where one pair meets the ground.
+pub data Contact { ground: Ground, load: Load, slope: Int }
+
+pub fn Contact.grip(self) -> Int { grip(@load, @ground) }
+
+pub type Rover {
+  // The position of the middle wheels.
+  pub readonly x: Int,
+  pub readonly speed: Int = 0,
+  // How far the rover has moved, in either direction.
+  pub readonly traveled: Size = 0,
+  pub readonly wheels: [Wheel; 3],
+}
+
+pub fn Rover.new(x: Int) -> Rover { Rover { x, wheels: [Wheel.new(); 3] } }
+
+pub fn Rover.wheel(self, pair: Pair) -> Wheel { @wheels[Int(pair)] }
+
+pub fn Rover.is_spinning(self) -> Bool { @wheels.any(each => each.is_spinning()) }
+
+// The contact of each pair, from the rear.
+pub fn Rover.contacts(self, field: Field) -> [Contact; 3] {
+  loads = Stance.on(field, @x).loads()
+  arrays.map(Pair.all, pair => {
+    x = @x + pair.offset
+    Contact { ground: field.ground_at(x), load: loads[Int(pair)], slope: field.slope(x) }
+  })
+}
+
+// What the motor of `pair` is asking of the ground.
+pub fn Rover.pull(self, controls: Controls, pair: Pair) -> Int {
+  controls.pull(pair, @speed + @wheel(pair).slip)
+}
+
+// Advances by one tick.
+pub fn Rover.step(edit self, edit field: Field, controls: Controls) {
+  claim follows_from(old field, field)
+
+  // Sand stays where it is unless a pair is spinning close to it.
+  claim every index in 0..field.columns.size {
+    is_undisturbed(old field, field, index)
+      or any pair in Pair.all { @wheel(pair).can_disturb(@x + pair.offset, index) }
+  }
+
+  // A pair that's switched off never starts to spin.
+  claim every pair in Pair.all {
+    if @wheel(pair).is_spinning() {
+      controls.is_powered(pair) or (old self).wheel(pair).is_spinning()
+    }
+  }
+
+  // The odometer is exact, and a pair that isn't spinning turns by just that much.
+  claim @traveled == old @traveled + (@x - old @x).abs()
+  claim every pair in Pair.all {
+    @wheel(pair).is_spinning()
+      or @wheel(pair).turned - (old self).wheel(pair).turned == @traveled - old @traveled
+  }
+
+  contacts = @contacts(field)
+  @push_body(contacts, controls)
+  moved = @move_within(field)
+  @roll(:rear, moved, edit field, contacts)
+  @roll(:middle, moved, edit field, contacts)
+  @roll(:front, moved, edit field, contacts)
+}
+
+// Turns a pair, and lets it work on the ground where it has come to.
+fn Rover.roll(edit self, pair: Pair, moved: Int, edit field: Field, contacts: [Contact; 3]) {
+  edit wheel = @wheels[Int(pair)]
+  wheel.turn(moved)
+  wheel.work_ground(edit field, @x + pair.offset, contacts[Int(pair)].load, moved != 0)
+}
+
+// Changes the speed by the forces on each pair.
+fn Rover.push_body(edit self, contacts: [Contact; 3], controls: Controls) {
+  var force = 0, friction = drag * (@speed / millimeter).pow(2) / (meter / millimeter).pow(2)
+  for pair in Pair.all {
+    contact = contacts[Int(pair)]
+    pull = @pull(controls, pair)
+    force += @wheels[Int(pair)].drive(pull, contact.load, contact.ground)
+    force -= contact.load * contact.slope / slope_scale
+    friction += rolling_resistance(contact.load, contact.ground)
+
+    // A spinning pair is already using its grip.
+    if controls.is_braking() and not @wheel(pair).is_spinning() { friction += contact.grip() }
+  }
+
+  // Friction can stop the rover or hold it, but never sends it the other way.
+  unchecked = @speed + speed_change(force, mass)
+  @speed = unchecked.sign() * max(unchecked.abs() - speed_change(friction, mass), 0)
+}
+
+// Moves at the current speed, and returns how far. Either end of the field stops the rover dead.
+fn Rover.move_within(edit self, field: Field) -> Int {
+  moved = @speed / ticks_per_second
+  if not (end_margin <= @x + moved <= field.length() - end_margin) {
+    @speed = 0
+    return 0
+  }
+
+  @x += moved
+  @traveled += moved.abs()
+  moved
+}
