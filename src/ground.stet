@@ -4,7 +4,7 @@
 // spinning wheel digs, where 100 is as fast as in a drift.
 pub table Ground | title: Str    | friction: Int | resistance: Int | softness: Int {
   rock           | "rock"        | 90            | 2               | 0
-  crust          | "crust"       | 66            | 3               | 20
+  crust          | "crust"       | 72            | 3               | 20
   packed         | "packed sand" | 50            | 4               | 50
   sand           | "sand"        | 44            | 6               | 70
   drift          | "soft drift"  | 28            | 9               | 100

@@ -1,0 +1,53 @@
+// One run across a field, from noon until the ridge or nightfall.
+import ./controls { Controls }
+import ./dunes { goal, start }
+import ./field { Field, follows_from }
+import ./rover { Rover }
+import ./units { ticks_per_second }
+
+// The afternoon lasts four minutes of play.
+pub const afternoon_ticks = 4 * 60 * ticks_per_second
+
+const noon = 12 * 60
+const afternoon_minutes = 6 * 60
+
+pub type Outcome = arrived | nightfall
+
+pub type Trip {
+  pub readonly field: Field,
+  pub readonly rover: Rover,
+  pub readonly ticks: Size = 0,
+  pub controls: Controls = Controls {},
+}
+  claim @ticks <= afternoon_ticks
+
+pub fn Trip.new(seed: u32) -> Trip {
+  Trip { field: dunes.generate(seed), rover: Rover.new(start) }
+}
+
+// How the run ended, or none while it's going on. Reaching the ridge on the last tick counts.
+pub fn Trip.outcome(self) -> Outcome? {
+  claim (result == :arrived) == (@rover.x >= goal)
+  claim (result is none) == (@rover.x < goal and @ticks < afternoon_ticks)
+
+  if @rover.x >= goal { :arrived } else if @ticks == afternoon_ticks { :nightfall } else { none }
+}
+
+// Advances by one tick.
+pub fn Trip.step(edit self) {
+  // Each tick uses up daylight, and nothing changes once the run is over.
+  claim if (old self).outcome() is none { @ticks == old @ticks + 1 } else { self == old self }
+  claim follows_from(old @field, @field)
+
+  if @outcome() is not none { return }
+  @rover.step(edit @field, @controls)
+  @ticks += 1
+}
+
+// The local time on Mars.
+pub fn Trip.clock(self) -> Text {
+  minutes = noon + afternoon_minutes * @ticks / afternoon_ticks
+  "{minutes / 60}:{(minutes % 60).zero_pad(2)}"
+}
+
+pub fn Trip.distance_left(self) -> Int { max(goal - @rover.x, 0) }
