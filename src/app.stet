@@ -1,5 +1,6 @@
-// The state of the interface. This module knows nothing about the screen.
+// The state of the interface. This module knows nothing about the terminal.
+import ./trip { Trip }
 
-pub data App { seed: u32 }
+pub data App { seed: u32, trip: Trip }
 
-pub fn App.new(seed: u32) -> App { App { seed } }
+pub fn App.new(seed: u32) -> App { App { seed, trip: Trip.new(seed) } }

@@ -8,7 +8,7 @@ import ./picture { Picture, Rgb, rgb }
 pub table color_of(ground: Ground) -> Rgb {
   :rock    => rgb(132, 128, 136)
   :crust   => rgb(168, 62, 44)
-  :packed  => rgb(134, 92, 84)
+  :packed  => rgb(122, 94, 52)
   :sand    => rgb(226, 138, 66)
   :drift   => rgb(252, 222, 150)
   :churned => rgb(84, 44, 32)
@@ -37,8 +37,8 @@ pub fn dusk(hour: F64) -> F64 { hour.powi(4) }
 // The sky is butterscotch by day. As on Mars, it turns blue around the setting sun.
 pub fn draw_sky(edit picture: Picture, camera: Camera, hour: F64) {
   (width, height) = (F64(picture.width), F64(picture.height))
-  zenith = rgb(112, 74, 72).mix(night, dusk(hour))
-  horizon = rgb(196, 146, 116).mix(rgb(58, 62, 104), dusk(hour))
+  zenith = rgb(132, 92, 88).mix(night, dusk(hour))
+  horizon = rgb(206, 162, 136).mix(rgb(92, 94, 138), dusk(hour))
   glow = rgb(236, 204, 170).mix(rgb(130, 176, 236), dusk(hour))
   sun = Point { x: width * (0.62 - 0.56 * hour), y: height * (0.92 - 0.5 * hour * hour) }
 
@@ -50,7 +50,7 @@ pub fn draw_sky(edit picture: Picture, camera: Camera, hour: F64) {
       from_sun = (F64(x) - sun.x).hypot(F64(y) - sun.y) / height
       sky = horizon.mix(zenith, 2.0 * F64(y) / height - 0.9).mix(glow, 0.8 - 3.0 * from_sun)
       if F64(y) < skyline {
-        picture.put_scenery(x, y, horizon.mix(zenith.mix(night, 0.3), 0.85))
+        picture.put_scenery(x, y, horizon.mix(rgb(110, 84, 104), 0.45).mix(night, 0.2 * dusk(hour)))
       } else {
         picture.put_scenery(x, y, sky)
         if from_sun < 0.05 { picture.put(x, y, rgb(255, 252, 240)) }
@@ -97,7 +97,7 @@ pub fn draw_ground(edit picture: Picture, camera: Camera, field: Field, hour: F6
       depth = pixels * camera.pixel
       grain = speckle(whole(along / camera.pixel), whole((top - depth) / camera.pixel))
       color_below(column, depth)
-        .mix(night, 0.1 * grain + 0.5 * dusk(hour) * (1.0 - sunlit))
+        .mix(night, 0.1 * grain + 0.4 * dusk(hour) * (1.0 - sunlit))
         .mix(sunlight, sunlit * (0.75 - 1.5 * depth))
     })
   }

@@ -1,7 +1,55 @@
 // A Session runs the view with no terminal.
+import ./units { meter }
 
-test "the screen names the field" {
-  var app = App.new(7), session = ui.Session.new((80, 24))
-  frame = session.render((edit provider) => with ui.View = edit provider { show(edit app) })
-  expect frame.text().contains("field 7")
+const right = "\x1b[C"
+const left = "\x1b[D"
+
+type Game { app: App, session: ui.Session }
+
+fn Game.new(size: (Int, Int) = (80, 24)) -> Game {
+  var game = Game { app: App.new(7), session: ui.Session.new(size) }
+  _ = game.screen()
+  game
+}
+
+fn Game.screen(edit self) -> Text {
+  @session.render((edit provider) => with ui.View = edit provider { show(edit @app) }).text()
+}
+
+fn Game.press(edit self, keys: Str) {
+  @session.send_keys(keys)
+  _ = @screen()
+}
+
+fn Game.wait(edit self, time: Duration) {
+  for _ in 0..time.ms() / 40 {
+    @session.advance(40ms)
+    _ = @screen()
+  }
+}
+
+test "the keys set the throttle and switch the pairs" {
+  var game = Game.new()
+  game.press("{right}{right}dD{left}13")
+  expect game.app.trip.controls == Controls { throttle: 3, powered: [false, true, false] }
+  game.press("r42")
+  expect game.app.trip.controls == Controls { throttle: -3, powered: [true, false, true] }
+  game.press(" ")
+  expect game.app.trip.controls.is_braking()
+}
+
+test "the rover drives in real time" {
+  var game = Game.new()
+  game.press("ddddd")
+  before = game.screen()
+  game.wait(2s)
+  expect game.app.trip.ticks == 100 and game.app.trip.rover.traveled > meter
+  expect game.screen() != before
+}
+
+test "it draws at any size" {
+  var game = Game.new((each(0, 1, 30, 200), each(0, 1, 2, 9, 60)))
+  game.press("dddddddddd")
+  game.wait(80ms)
+  expect game.app.trip.ticks == 4
 }

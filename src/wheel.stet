@@ -20,6 +20,8 @@ pub type Wheel {
   pub readonly slip: Int = 0,
   // How far the rims have turned, in either direction.
   pub readonly turned: Size = 0,
+  // How far they have turned forward, less how far backward.
+  pub readonly rotation: Int = 0,
   // The scooping that hasn't yet come to a whole unit.
   dig_work: Size = 0,
 }
@@ -58,7 +60,11 @@ pub fn speed_change(force: Int, mass: Int) -> Int {
 }
 
 // Turns the pair for one tick, in which the rover moved by `moved`.
-pub fn Wheel.turn(edit self, moved: Int) { @turned += (moved + @slip / ticks_per_second).abs() }
+pub fn Wheel.turn(edit self, moved: Int) {
+  rim_moved = moved + @slip / ticks_per_second
+  @turned += rim_moved.abs()
+  @rotation += rim_moved
+}
 
 // Whether this pair, at `x`, may move the sand in the column at `index`.
 pub spec fn Wheel.can_disturb(self, x: Int, index: Int) -> Bool {
