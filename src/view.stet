@@ -2,21 +2,30 @@
 import extra/term_ui as ui
 import ./app { App }
 import ./controls { Controls }
+import ./dashboard
 import ./scene
 import ./units { ticks_per_second }
 
 const ticks_per_frame = 2
 
 pub fn show(edit app: App) {
-  ui.label("Six Wheels in Soft Sand, field {app.seed}")
+  dashboard.header(app.trip)
   ui.canvas((edit frame) => scene.draw(edit frame, app.trip))
+  dashboard.instruments(app.trip)
+  dashboard.key_line([
+    ("←→", "throttle"),
+    ("space", "brake"),
+    ("r", "reverse"),
+    ("123", "pairs"),
+    ("4", "all"),
+    ("q", "quit"),
+  ])
   driving_keys(edit app.trip.controls)
   if ui.every("frame", 1s * ticks_per_frame / ticks_per_second) {
     for _ in 0..ticks_per_frame { app.trip.step() }
   }
 
-  if is_typed('q', help: "quit") { ui.quit() }
-  ui.key_help()
+  if is_typed('q') { ui.quit() }
 }
 
 fn driving_keys(edit controls: Controls) {
@@ -31,6 +40,6 @@ fn driving_keys(edit controls: Controls) {
 }
 
 // Whether a letter was pressed, with or without Caps Lock.
-fn is_typed(letter: Char, help: Str = "") -> Bool {
-  ui.is_pressed(:char(letter), help: help) or ui.is_pressed(:char(letter.upper_ascii()))
+fn is_typed(letter: Char) -> Bool {
+  ui.is_pressed(:char(letter)) or ui.is_pressed(:char(letter.upper_ascii()))
 }

@@ -47,6 +47,16 @@ test "the rover drives in real time" {
   expect game.screen() != before
 }
 
+test "the dashboard shows the time, the distance and each pair" {
+  var game = Game.new()
+  game.press("dddddddddd2")
+  game.wait(200ms)
+  screen = game.screen()
+  for part in ["12:00", "110 m", "rear   SPIN", "middle off", "crust", "forward 10", "Ease off!"] {
+    expect screen.contains(part)
+  }
+}
+
 test "it draws at any size" {
   var game = Game.new((each(0, 1, 30, 200), each(0, 1, 2, 9, 60)))
   game.press("dddddddddd")

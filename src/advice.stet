@@ -1,0 +1,63 @@
+// One line on what's going wrong, and what the player might do about it.
+import ./rover { Contact }
+import ./suspension { Pair }
+import ./trip { Trip }
+import ./units { millimeter }
+
+// A rover that's spinning and slower than this is dug in.
+const crawl = 100 * millimeter
+
+pub type Advice =
+  | dug_in
+  | ease_off
+  | shift_from(Pair)
+  | no_power
+  | parked
+  | stalled
+  | shift_to(Pair)
+
+pub fn key_for(pair: Pair) -> Int { Int(pair) + 1 }
+
+// The pairs that are on pull equally, so the weakest sets the limit. Returns whether the other two
+// could pull more without `pair` than all three can together.
+fn is_holding_back(contacts: [Contact; 3], pair: Pair) -> Bool {
+  Pair.all.all(
+    other => other == pair or 2 * contacts[Int(other)].grip() > 3 * contacts[Int(pair)].grip()
+  )
+}
+
+pub fn advise(trip: Trip) -> Advice? {
+  (rover, controls) = (trip.rover, trip.controls)
+  contacts = rover.contacts(trip.field)
+  powered = Pair.all.filter(pair => controls.is_powered(pair))
+  if powered.is_empty() { return :no_power }
+  if controls.is_braking() { return :parked }
+
+  if powered.first_where(pair => rover.wheel(pair).is_spinning()) is some(pair) {
+    if rover.speed.abs() < crawl and contacts[Int(pair)].ground is :churned { return :dug_in }
+    can_shift = powered.size == 3 and is_holding_back(contacts, pair)
+    return if can_shift { :shift_from(pair) } else { :ease_off }
+  }
+
+  for pair in Pair.all {
+    if not controls.is_powered(pair) and not is_holding_back(contacts, pair) {
+      return :shift_to(pair)
+    }
+  }
+
+  if rover.speed == 0 { :stalled } else { none }
+}
+
+pub fn Advice.message(self) -> Text {
+  match self {
+    :dug_in => "Dug in! Set the throttle near 5, then rock: press r to back up, r to charge."
+    :ease_off => "The wheels are spinning. Ease off!"
+    :shift_from(pair) => "The {pair.name} wheels are spinning. Ease off, or press {key_for(pair)} to shift their power."
+    :no_power => "Every pair is switched off. Press 4 to power them all."
+    :parked => "The brakes are on. Press → to drive."
+    :stalled => "Stalled. Add throttle, or press r to back up and take a run at it."
+    :shift_to(pair) => "The {pair.name} wheels have grip to spare. Press {key_for(pair)} to use it."
+  }
+}
+
+pub fn Advice.is_urgent(self) -> Bool { self is :dug_in | :ease_off | :shift_from(_) }

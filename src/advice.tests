@@ -1,0 +1,29 @@
+import ./controls { Controls }
+import ./pilots { hold }
+
+// The first advice that's given on the way across field 1, once the rover is moving.
+fn first_advice(controls: Controls) -> Advice? {
+  var trip = Trip.new(1)
+  hold(edit trip, controls, 200ms)
+  while advise(trip) is none and trip.outcome() is none { hold(edit trip, controls, 20ms) }
+  advise(trip)
+}
+
+test first_advice {
+  Controls { throttle: 0 }                               => :parked
+  Controls { throttle: 5, powered: [false; 3] }          => :no_power
+  Controls { throttle: 5, powered: [true, false, true] } => :shift_to(:middle)
+  Controls { throttle: 1 }                               => :stalled
+  Controls { throttle: 5 }                               => :shift_from(:front)
+  Controls { throttle: 10 }                              => :ease_off
+}
+
+test "a rover in a trap is told to rock" {
+  var trip = Trip.new(1)
+  hold(edit trip, Controls { throttle: 10 }, 30s)
+  expect advise(trip) == :dug_in
+}
+
+test "every message fits on a narrow terminal" (advice: Advice) {
+  expect advice.message().char_count() < 80
+}

@@ -1,0 +1,141 @@
+// The instruments above and below the scene.
+import extra/term_ui as ui
+import extra/tui { Frame, Run, Style }
+import ./advice { advise, key_for }
+import ./camera { in_meters }
+import ./controls { Throttle, full_throttle }
+import ./dunes { goal, start }
+import ./landscape { color_of }
+import ./scene { driving_color, idle_color, spinning_color, state_color }
+import ./suspension { Pair }
+import ./trip { Trip, afternoon_ticks }
+import ./units { meter }
+
+// A full gauge stands for this many newtons.
+const gauge_scale = 1200
+
+// A gauge warns once the pull is past this percentage of the grip.
+const warning_percent = 85
+
+const warning = Style { color: :rgb(250, 200, 70) }
+
+pub fn plain(text: Str) -> Run { Run { text } }
+
+pub fn dim(text: Str) -> Run { Run { text, style: Style { dim: true } } }
+
+pub fn bold(text: Str) -> Run { Run { text, style: Style { bold: true } } }
+
+// The sun and the rover race along two tracks of the same length.
+pub fn header(trip: Trip) {
+  ui.canvas(height: :fixed(1), (edit frame) => {
+    length = max((frame.columns - 42) / 2, 1)
+    to_go = "{trip.distance_left().ceil_div(meter)} m".pad_start(5)
+    frame.put_row(
+      1,
+      0,
+      [bold("{trip.clock()} ")]
+        + track(trip.ticks, afternoon_ticks, length, warning)
+        + [dim(" dark at 18:00"), bold("  {to_go} ")]
+        + track(trip.rover.x - start, goal - start, length, Style { color: driving_color.color() })
+        + [dim(" to the ridge")],
+    )
+  })
+}
+
+fn track(done: Int, total: Int, length: Int, style: Style) -> List<Run> {
+  filled = (done * length / total).clamp(0, length)
+  [Run { text: "━".repeat(filled), style }, dim("─".repeat(length - filled))]
+}
+
+pub fn instruments(trip: Trip) {
+  ui.canvas(height: :fixed(5), (edit frame) => {
+    width = min(frame.columns / 3, 40)
+    for pair in Pair.all {
+      draw_pair(edit frame, trip, pair, 1 + Int(pair) * width, max(width - 3, 0))
+    }
+
+    speed = in_meters(trip.rover.speed.abs()).to_fixed(2)
+    frame.put_row(1, 3, lever(trip.controls.throttle) + [plain("{speed} m/s")])
+    if advise(trip) is some(tip) {
+      style = if tip.is_urgent() {
+        Style { color: spinning_color.color(), bold: true }
+      } else {
+        warning
+      }
+
+      frame.put(1, 4, tip.message(), style)
+    }
+  })
+}
+
+fn draw_pair(edit frame: Frame, trip: Trip, pair: Pair, left: Int, width: Int) {
+  contact = trip.rover.contacts(trip.field)[Int(pair)]
+  state = if not trip.controls.is_powered(pair) {
+    "off "
+  } else if trip.rover.wheel(pair).is_spinning() {
+    "SPIN"
+  } else {
+    "on  "
+  }
+
+  frame.put_row(left, 0, [
+    bold("{key_for(pair)} {pair.name.pad_end(7)}"),
+    Run { text: state, style: Style { color: state_color(trip, pair).color(), bold: true } },
+    dim("load {contact.load}".pad_start(10)),
+  ])
+
+  pull = trip.rover.pull(trip.controls, pair).abs()
+  frame.put_row(left, 1, gauge(pull, contact.grip(), width))
+  frame.put_row(left, 2, [
+    Run { text: "█ ", style: Style { color: color_of(contact.ground).color() } },
+    plain(contact.ground.title.pad_end(12)),
+    dim("{pull}/{contact.grip()}".pad_start(9)),
+  ])
+}
+
+// The pull is a solid bar, inside a shaded one for the grip. Pull beyond the grip is drawn as !.
+fn gauge(pull: Int, grip: Int, width: Int) -> List<Run> {
+  // The last cell is kept for showing an excess.
+  grip_cells = min(grip * width / gauge_scale, max(width - 1, 0))
+  pull_cells = min(pull * width / gauge_scale, width)
+  held = min(pull_cells, grip_cells)
+
+  // The smallest excess shows.
+  excess = if pull > grip { min(max(pull_cells - grip_cells, 1), width - held) } else { 0 }
+  is_near_limit = pull * 100 > grip * warning_percent
+  [
+    Run {
+      text: "█".repeat(held),
+      style: if is_near_limit { warning } else { Style { color: driving_color.color() } },
+    },
+    Run { text: "░".repeat(grip_cells - held), style: Style { color: idle_color.color() } },
+    Run { text: "!".repeat(excess), style: Style { color: spinning_color.color(), bold: true } },
+    dim("·".repeat(width - grip_cells - excess)),
+  ]
+}
+
+fn lever(throttle: Throttle) -> List<Run> {
+  (back, ahead) = (max(-throttle, 0), max(throttle, 0))
+  setting = if throttle == 0 {
+    "brakes"
+  } else if throttle < 0 {
+    "reverse {back}"
+  } else {
+    "forward {ahead}"
+  }
+
+  [
+    bold("Throttle "),
+    dim("·".repeat(full_throttle - back)),
+    bold("{"<".repeat(back)}|{">".repeat(ahead)}"),
+    dim("·".repeat(full_throttle - ahead)),
+    bold(" {setting.pad_end(12)}"),
+  ]
+}
+
+// Lists keys and what they do.
+pub fn key_line(keys: [(Str, Str)]) {
+  ui.canvas(height: :fixed(1), (edit frame) => {
+    frame.put_row(1, 0, keys.flat_map(((key, action)) => [bold(key), dim(" {action}  ")]))
+  })
+}
