@@ -1,6 +1,24 @@
 // The state of the interface. This module knows nothing about the terminal.
+import ./field { column_at }
 import ./trip { Trip }
 
-pub data App { seed: u32, trip: Trip }
+// The afternoon passes only while driving. The log has the column that its close-up is on.
+pub type Screen = driving | log(focus: Int)
+
+pub data App { seed: u32, trip: Trip, screen: Screen = :driving }
 
 pub fn App.new(seed: u32) -> App { App { seed, trip: Trip.new(seed) } }
+
+pub fn App.open_log(edit self) {
+  @screen = :log(@trip.field.deepest_rut() else column_at(@trip.rover.x))
+}
+
+// Moves the close-up, which stops at either end of the field.
+pub fn App.scroll_log(edit self, columns: Int) {
+  if @screen is :log(focus) {
+    @screen = :log((focus + columns).clamp(0, @trip.field.columns.size - 1))
+  }
+}
+
+// Starts a new afternoon on untouched sand.
+pub fn App.start_over(edit self, seed: u32) { self = App { seed, trip: Trip.new(seed) } }

@@ -48,6 +48,9 @@ pub fn Column.top(self) -> Int { @bedrock + @sand }
 
 pub fn Column.original_top(self) -> Int { @bedrock + @original_sand }
 
+// How many units it has gained, which is negative in a rut.
+pub fn Column.gain(self) -> Int { @sand - @original_sand }
+
 pub fn Column.is_churned(self) -> Bool { @stirred >= units_to_churn }
 
 pub fn Column.ground(self) -> Ground {
@@ -97,6 +100,12 @@ pub fn column_at(x: Int) -> Int { x.floor_div(column_width) }
 pub fn Field.length(self) -> Int { @columns.size * column_width }
 
 pub fn Field.ground_at(self, x: Int) -> Ground { @columns[column_at(x)].ground() }
+
+// The column with the deepest rut, if there are any ruts.
+pub fn Field.deepest_rut(self) -> Int? {
+  index = try @columns.find_min_by(column => column.gain())
+  if @columns[index].gain() < 0 { index } else { none }
+}
 
 // The height of the bottom of a wheel at `x`. Sand gives under a wheel, so this is an average over
 // its footprint, which counts the nearest columns most.

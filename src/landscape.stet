@@ -24,7 +24,7 @@ pub table mark_of(ground: Ground) -> Str {
   :churned => "x"
 }
 
-const deep_sand = rgb(150, 84, 50)
+pub const deep_sand = rgb(150, 84, 50)
 const night = rgb(16, 18, 44)
 const sunlight = rgb(255, 226, 150)
 
@@ -75,7 +75,7 @@ pub fn height_at(field: Field, x: F64, height_of: fn(Column) -> Int) -> F64 {
 
 // The color of a column at `depth` meters below its top.
 fn color_below(column: Column, depth: F64) -> Rgb {
-  piled = in_meters(max(column.sand - column.original_sand, 0) * unit_height)
+  piled = in_meters(max(column.gain(), 0) * unit_height)
   if column.sand == 0 or depth > in_meters(column.sand * unit_height) {
     color_of(:rock).mix(night, 0.5 * depth.clamp(0.0, 1.0))
   } else if depth < piled + topsoil {

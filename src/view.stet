@@ -2,30 +2,76 @@
 import extra/term_ui as ui
 import ./app { App }
 import ./controls { Controls }
-import ./dashboard
+import ./dashboard { bold, key_line }
 import ./scene
+import ./trip_log
 import ./units { ticks_per_second }
 
 const ticks_per_frame = 2
 
+// How long the end of a run stays on the screen before the log opens.
+const time_to_linger = 3s
+
+// How many columns of sand an arrow moves the log's close-up by.
+const scroll_step = 20
+
 pub fn show(edit app: App) {
-  dashboard.header(app.trip)
-  ui.canvas((edit frame) => scene.draw(edit frame, app.trip))
-  dashboard.instruments(app.trip)
-  dashboard.key_line([
-    ("←→", "throttle"),
-    ("space", "brake"),
-    ("r", "reverse"),
-    ("123", "pairs"),
-    ("4", "all"),
-    ("q", "quit"),
-  ])
-  driving_keys(edit app.trip.controls)
-  if ui.every("frame", 1s * ticks_per_frame / ticks_per_second) {
-    for _ in 0..ticks_per_frame { app.trip.step() }
+  match app.screen {
+    :driving => driving_screen(edit app)
+    :log(focus) => log_screen(edit app, focus)
   }
 
   if is_typed('q') { ui.quit() }
+}
+
+fn driving_screen(edit app: App) {
+  dashboard.header(app.trip)
+  ui.canvas((edit frame) => scene.draw(edit frame, app.trip))
+  if app.trip.outcome() is none {
+    dashboard.instruments(app.trip)
+    key_line([
+      ("←→", "throttle"),
+      ("space", "brake"),
+      ("r", "reverse"),
+      ("123", "pairs"),
+      ("4", "all"),
+      ("l", "log"),
+      ("q", "quit"),
+    ])
+    driving_keys(edit app.trip.controls)
+    if ui.every("frame", 1s * ticks_per_frame / ticks_per_second) {
+      for _ in 0..ticks_per_frame { app.trip.step() }
+    }
+  } else {
+    ui.canvas(height: :fixed(6), (edit frame) => {
+      headline = trip_log.headline(app.trip)
+      frame.put_row((frame.columns - headline.size) / 2, 2, [bold(headline)])
+    })
+
+    if ui.after("ending", time_to_linger) { app.open_log() }
+  }
+
+  if is_typed('l') { app.open_log() }
+}
+
+fn log_screen(edit app: App, focus: Int) {
+  trip_log.show(app.trip, app.seed, focus)
+  var keys: List<(Str, Str)> = [
+    ("←→", "look along"),
+    ("t", "try again"),
+    ("n", "next field"),
+    ("q", "quit"),
+  ]
+  if app.trip.outcome() is none {
+    keys.insert(0, ("l", "drive on"))
+    if is_typed('l') or ui.is_pressed(:escape) { app.screen = :driving }
+  }
+
+  key_line(keys)
+  if ui.is_pressed(:right) or is_typed('d') { app.scroll_log(scroll_step) }
+  if ui.is_pressed(:left) or is_typed('a') { app.scroll_log(-scroll_step) }
+  if is_typed('t') { app.start_over(app.seed) }
+  if is_typed('n') { app.start_over(app.seed +% 1) }
 }
 
 fn driving_keys(edit controls: Controls) {

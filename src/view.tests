@@ -1,4 +1,6 @@
 // A Session runs the view with no terminal.
+import ./pilots { careful_controls, drive, pair_choices }
+import ./trip { Trip }
 import ./units { meter }
 
 const right = "\x1b[C"
@@ -57,9 +59,40 @@ test "the dashboard shows the time, the distance and each pair" {
   }
 }
 
+test "the log pauses the run, which goes on with its ruts as they were" {
+  var game = Game.new()
+  game.press("dddddddddd2")
+  game.wait(1s)
+  game.press("l")
+  paused = game.app.trip
+  game.wait(1s)
+  expect game.screen().contains("churned, up to")
+  game.press("{right}l")
+  expect game.app.screen is :driving and game.app.trip == paused
+}
+
+test "the end of a run opens the log, from which it can't be resumed" {
+  var game = Game.new()
+  game.app.trip = drive(7, now => careful_controls(now, pair_choices))
+  expect game.screen().contains("You reached the sunny ridge")
+  game.wait(4s)
+  game.press("l")
+  expect game.screen().contains("Trip log, field 7. You reached the sunny ridge")
+}
+
+test "the log starts the same field afresh, or the next one" {
+  (key, seed) = each(("t", u32(7)), ("n", u32(8)))
+  var game = Game.new()
+  game.press("dddddddddd")
+  game.wait(200ms)
+  game.press("l{key}")
+  expect game.app.trip == Trip.new(seed) and game.app.seed == seed and game.app.screen is :driving
+}
+
 test "it draws at any size" {
   var game = Game.new((each(0, 1, 30, 200), each(0, 1, 2, 9, 60)))
   game.press("dddddddddd")
   game.wait(80ms)
-  expect game.app.trip.ticks == 4
+  game.press("l{left}{left}{left}{left}")
+  expect game.app.trip.ticks == 4 and game.app.screen == :log(0)
 }
