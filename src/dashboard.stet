@@ -84,7 +84,9 @@ fn draw_pair(edit frame: Frame, trip: Trip, pair: Pair, left: Int, width: Int) {
     dim("load {contact.load}".pad_start(10)),
   ])
 
-  pull = trip.rover.pull(trip.controls, pair).abs()
+  // A motor fades as it spins up, which would hide how far the throttle has to be eased. So this is
+  // what it would pull if it were holding.
+  pull = trip.controls.pull(pair, trip.rover.speed).abs()
   frame.put_row(left, 1, gauge(pull, contact.grip(), width))
   frame.put_row(left, 2, [
     Run { text: "█ ", style: Style { color: color_of(contact.ground).color() } },

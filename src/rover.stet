@@ -42,11 +42,6 @@ pub fn Rover.contacts(self, field: Field) -> [Contact; 3] {
   })
 }
 
-// What the motor of `pair` is asking of the ground.
-pub fn Rover.pull(self, controls: Controls, pair: Pair) -> Int {
-  controls.pull(pair, @speed + @wheel(pair).slip)
-}
-
 // Advances by one tick.
 pub fn Rover.step(edit self, edit field: Field, controls: Controls) {
   claim follows_from(old field, field)
@@ -91,7 +86,7 @@ fn Rover.push_body(edit self, contacts: [Contact; 3], controls: Controls) {
   var force = 0, friction = drag * (@speed / millimeter).pow(2) / (meter / millimeter).pow(2)
   for pair in Pair.all {
     contact = contacts[Int(pair)]
-    pull = @pull(controls, pair)
+    pull = controls.pull(pair, @speed + @wheel(pair).slip)
     force += @wheels[Int(pair)].drive(pull, contact.load, contact.ground)
     force -= contact.load * contact.slope / slope_scale
     friction += rolling_resistance(contact.load, contact.ground)

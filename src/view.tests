@@ -1,5 +1,5 @@
 // A Session runs the view with no terminal.
-import ./pilots { careful_controls, drive, pair_choices }
+import ./pilots { careful_controls, drive, hold, pair_choices }
 import ./trip { Trip }
 import ./units { meter }
 
@@ -57,6 +57,12 @@ test "the dashboard shows the time, the distance and each pair" {
   for part in ["12:00", "110 m", "rear   SPIN", "middle off", "crust", "forward 10", "Ease off!"] {
     expect screen.contains(part)
   }
+}
+
+test "the gauges of a rover that's dug in show far too much pull" {
+  var game = Game.new()
+  hold(edit game.app.trip, Controls { throttle: 10 }, 30s)
+  expect game.screen().count("█!!!!!!!!") == 3
 }
 
 test "the log pauses the run, which goes on with its ruts as they were" {
