@@ -3,11 +3,11 @@ import ./field { column_at }
 import ./trip { Trip }
 
 // The afternoon passes only while driving. The log has the column that its close-up is on.
-pub type Screen = driving | log(focus: Int)
+pub type Screen = briefing | driving | log(focus: Int)
 
-pub data App { seed: u32, trip: Trip, screen: Screen = :driving }
+pub data App { seed: u32, trip: Trip, screen: Screen }
 
-pub fn App.new(seed: u32) -> App { App { seed, trip: Trip.new(seed) } }
+pub fn App.new(seed: u32) -> App { App { seed, trip: Trip.new(seed), screen: :briefing } }
 
 pub fn App.open_log(edit self) {
   @screen = :log(@trip.field.deepest_rut() else column_at(@trip.rover.x))
@@ -21,4 +21,4 @@ pub fn App.scroll_log(edit self, columns: Int) {
 }
 
 // Starts a new afternoon on untouched sand.
-pub fn App.start_over(edit self, seed: u32) { self = App { seed, trip: Trip.new(seed) } }
+pub fn App.start_over(edit self, seed: u32) { self = App { ..App.new(seed), screen: :driving } }

@@ -13,6 +13,7 @@ with Env = FakeEnv.new(),
 test "q quits, and the terminal is put back" {
   // If the q were lost, the program would rightly keep running.
   run_as_written()
+  Stdin.after(1s, "\r")
   Stdin.after(2s, "q")
   expect main() == 0 and Terminal.mode is :normal
   expect Stdout.out.contains("Throttle")
@@ -34,4 +35,16 @@ test "the terminal is put back after SIGTERM" {
 test "it says so if there's no terminal" {
   Terminal.attached = false
   expect main() == 1 and Log.lines.any(line => line.contains("can't use the terminal"))
+}
+
+test "--field chooses the field" {
+  run_as_written()
+  Env.arguments = ["--field", "4294967295"]
+  Stdin.after(1s, "q")
+  expect main() == 0 and Stdout.out.contains("4294967295")
+}
+
+test "a field that's out of range is refused" {
+  Env.arguments = ["--field", each("-1", "4294967296", "dunes")]
+  expect main() == 2
 }

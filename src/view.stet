@@ -1,6 +1,8 @@
 // Which screen is shown, and what each key does.
 import extra/term_ui as ui
+import extra/tui { Key }
 import ./app { App }
+import ./briefing
 import ./controls { Controls }
 import ./dashboard { bold, key_line }
 import ./scene
@@ -17,11 +19,19 @@ const scroll_step = 20
 
 pub fn show(edit app: App) {
   match app.screen {
+    :briefing => briefing_screen(edit app)
     :driving => driving_screen(edit app)
     :log(focus) => log_screen(edit app, focus)
   }
 
   if is_typed('q') { ui.quit() }
+}
+
+fn briefing_screen(edit app: App) {
+  briefing.show(app.seed)
+  key_line([("enter", "drive"), ("q", "quit")])
+  resume_keys: List<Key> = [:enter, :escape, :char(' '), :char('?'), :char('p')]
+  if resume_keys.any(key => ui.is_pressed(key)) { app.screen = :driving }
 }
 
 fn driving_screen(edit app: App) {
@@ -36,6 +46,7 @@ fn driving_screen(edit app: App) {
       ("123", "pairs"),
       ("4", "all"),
       ("l", "log"),
+      ("?", "help"),
       ("q", "quit"),
     ])
     driving_keys(edit app.trip.controls)
@@ -52,6 +63,7 @@ fn driving_screen(edit app: App) {
   }
 
   if is_typed('l') { app.open_log() }
+  if ui.is_pressed(:char('?')) or is_typed('p') { app.screen = :briefing }
 }
 
 fn log_screen(edit app: App, focus: Int) {

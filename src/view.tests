@@ -8,9 +8,10 @@ const left = "\x1b[D"
 
 type Game { app: App, session: ui.Session }
 
+// A game that has got past the briefing.
 fn Game.new(size: (Int, Int) = (80, 24)) -> Game {
   var game = Game { app: App.new(7), session: ui.Session.new(size) }
-  _ = game.screen()
+  game.press("\r")
   game
 }
 
@@ -28,6 +29,17 @@ fn Game.wait(edit self, time: Duration) {
     @session.advance(40ms)
     _ = @screen()
   }
+}
+
+test "the briefing comes first, and no time passes while it's open" {
+  var game = Game { app: App.new(7), session: ui.Session.new((80, 24)) }
+  game.wait(1s)
+  expect game.screen().contains("field 7") and game.screen().contains("~~~ soft drift   28%")
+  game.press("\r")
+  game.wait(200ms)
+  game.press("?")
+  game.wait(1s)
+  expect game.app.screen is :briefing and game.app.trip.ticks == 10
 }
 
 test "the keys set the throttle and switch the pairs" {
@@ -101,4 +113,19 @@ test "it draws at any size" {
   game.wait(80ms)
   game.press("l{left}{left}{left}{left}")
   expect game.app.trip.ticks == 4 and game.app.screen == :log(0)
+}
+
+// Each step draws the screen, so there aren't many.
+type Choices = List<u8> where it.size <= 60
+
+test "any keys leave the game able to draw and to quit" (choices: Choices) {
+  var game = Game.new((40, 14))
+  for choice in choices {
+    events = game.session.active_events()
+    game.session.send_event(events[choice % events.size])
+    game.wait(40ms)
+  }
+
+  game.press("q")
+  expect game.session.has_quit()
 }

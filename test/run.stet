@@ -28,7 +28,15 @@ fn main() {
   :started(child) = exec.start(program, options) else panic("it didn't start")
   terminal = Exec.stream(child, :input) else panic("it has no terminal")
   var screen = tui.Pane.new(80, 24, 0)
-  wait_for(terminal, edit screen, "Throttle")
+  wait_for(terminal, edit screen, "SIX WHEELS")
+  terminal.add("\r".bytes)
+  wait_for(terminal, edit screen, "The brakes are on")
+
+  // All the power on the front pair digs it in.
+  terminal.add("12dddddddddd".bytes)
+  wait_for(terminal, edit screen, "Dug in!")
+  terminal.add("l".bytes)
+  wait_for(terminal, edit screen, "churned, up to")
   terminal.add("q".bytes)
 
   // Read to the end, since it can't end while the terminal's buffer is full.

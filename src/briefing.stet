@@ -1,0 +1,51 @@
+// The opening screen, which is also the help.
+import extra/term_ui as ui
+import extra/tui { Run, Style }
+import ./dashboard { bold, dim, plain }
+import ./ground { Ground }
+import ./landscape { color_of, mark_of }
+
+const story = [
+  "Cross the dunes to the sunny ridge before night falls. You have four minutes.",
+  "",
+  "A pair of wheels that pulls harder than it grips will spin, and dig itself in.",
+  "Ease off when a gauge turns yellow. If one pair is on soft ground, switch it",
+  "off, and the others get its power. If you're stuck, rock back and forth at",
+  "about half throttle, which packs the sand.",
+]
+
+const keys = [
+  ("→ ←", "more or less throttle"),
+  ("space", "brakes"),
+  ("r", "reverse the throttle"),
+  ("1 2 3", "switch rear, middle, front"),
+  ("4", "switch every pair on"),
+  ("l", "trip log"),
+  ("?", "pause on this page"),
+]
+
+pub fn show(seed: u32) {
+  ui.canvas((edit frame) => {
+    (left, top) = (max((frame.columns - 78) / 2, 0), max((frame.rows - 19) / 2, 0))
+    title = Style { color: color_of(:sand).color(), bold: true }
+    frame.put_row(left, top, [
+      Run { text: "SIX WHEELS IN SOFT SAND", style: title },
+      dim("   field {seed}"),
+    ])
+    for row, line in story { frame.put(left, top + 2 + row, line, Style {}) }
+
+    frame.put_row(left, top + 10, [dim("Keys".pad_end(40) + "Ground, and its grip for the load")])
+    for row, (key, action) in keys {
+      frame.put_row(left, top + 11 + row, [bold(key.pad_end(7)), plain(action)])
+    }
+
+    for row, ground in Ground.all { frame.put_row(left + 40, top + 11 + row, legend(ground)) }
+  })
+}
+
+fn legend(ground: Ground) -> List<Run> {
+  [
+    Run { text: "███ ", style: Style { color: color_of(ground).color() } },
+    plain("{mark_of(ground).repeat(3)} {ground.title.pad_end(13)}{ground.friction}%"),
+  ]
+}
