@@ -1,10 +1,11 @@
 // One line on what's going wrong, and what the player might do about it.
-import ./rover { Contact }
+import ./field { column_width }
+import ./rover { Contact, end_margin }
 import ./suspension { Pair }
 import ./trip { Trip }
 import ./units { millimeter }
 
-// A rover that's spinning and slower than this is dug in.
+// A rover that's slower than this is getting nowhere.
 const crawl = 100 * millimeter
 
 pub type Advice =
@@ -14,6 +15,7 @@ pub type Advice =
   | no_power
   | parked
   | stalled
+  | at_lander
   | shift_to(Pair)
 
 pub fn key_for(pair: Pair) -> Int { Int(pair) + 1 }
@@ -33,28 +35,34 @@ pub fn advise(trip: Trip) -> Advice? {
   if powered.is_empty() { return :no_power }
   if controls.is_braking() { return :parked }
 
-  if powered.first_where(pair => rover.wheel(pair).is_spinning()) is some(pair) {
-    if rover.speed.abs() < crawl and contacts[Int(pair)].ground is :churned { return :dug_in }
-    can_shift = powered.size == 3 and is_holding_back(contacts, pair)
-    return if can_shift { :shift_from(pair) } else { :ease_off }
+  spinning = powered.filter(pair => rover.wheel(pair).is_spinning())
+  is_crawling = rover.speed.abs() < crawl
+  if is_crawling and spinning.any(pair => contacts[Int(pair)].ground is :churned) { return :dug_in }
+
+  weak_pair =
+    Pair.all.find_where(pair => is_holding_back(contacts, pair)).map(index => Pair.all[index])
+  if powered.size == 3 and weak_pair is some(pair) and (is_crawling or not spinning.is_empty()) {
+    return :shift_from(pair)
   }
 
+  if not spinning.is_empty() { return :ease_off }
   for pair in Pair.all {
-    if not controls.is_powered(pair) and not is_holding_back(contacts, pair) {
-      return :shift_to(pair)
-    }
+    if not controls.is_powered(pair) and weak_pair != pair { return :shift_to(pair) }
   }
 
-  if rover.speed == 0 { :stalled } else { none }
+  if rover.speed != 0 { return none }
+  if controls.throttle < 0 and rover.x < end_margin + column_width { :at_lander } else { :stalled }
 }
 
 pub fn Advice.message(self) -> Text {
   match self {
     :dug_in => "Dug in! Set the throttle near 5, then rock: press r to back up, r to charge."
     :ease_off => "The wheels are spinning. Ease off!"
-    :shift_from(pair) => "The {pair.name} wheels are spinning. Ease off, or press {key_for(pair)} to shift their power."
+    :shift_from(pair) =>
+      "The {pair.name} wheels have little grip. Press {key_for(pair)} to shift their power."
     :no_power => "Every pair is switched off. Press 4 to power them all."
     :parked => "The brakes are on. Press → to drive."
+    :at_lander => "That's the lander. The ridge is the other way."
     :stalled => "Stalled. Add throttle, or press r to back up and take a run at it."
     :shift_to(pair) => "The {pair.name} wheels have grip to spare. Press {key_for(pair)} to use it."
   }

@@ -1,5 +1,5 @@
 import ./controls { Controls }
-import ./pilots { hold }
+import ./pilots { careful_controls, drive, hold }
 
 // The first advice that's given on the way across field 1, once the rover is moving.
 fn first_advice(controls: Controls) -> Advice? {
@@ -15,6 +15,7 @@ test first_advice {
   Controls { throttle: 5, powered: [true, false, true] } => :shift_to(:middle)
   Controls { throttle: 1 }                               => :stalled
   Controls { throttle: 5 }                               => :shift_from(:front)
+  Controls { throttle: -5 }                              => :at_lander
   Controls { throttle: 10 }                              => :ease_off
 }
 
@@ -22,6 +23,21 @@ test "a rover in a trap is told to rock" {
   var trip = Trip.new(1)
   hold(edit trip, Controls { throttle: 10 }, 30s)
   expect advise(trip) == :dug_in
+}
+
+// Switches the pairs only when told to, and keeps the throttle within the gauges.
+fn obedient_controls(trip: Trip) -> Controls {
+  var controls = trip.controls
+  if advise(trip) is some(:shift_from(pair) | :shift_to(pair)) { controls.toggle(pair) }
+  careful_controls(trip, [controls.powered])
+}
+
+test "a driver who minds the gauges and follows the advice reaches the ridge" (seed: u32) {
+  expect drive(seed, now => obedient_controls(now)).outcome() == :arrived
+}
+
+test "on field 42, a stall with the middle pair in a drift is met with advice to shift" {
+  expect drive(42, now => obedient_controls(now)).outcome() == :arrived
 }
 
 test "every message fits on a narrow terminal" (advice: Advice) {
