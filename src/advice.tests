@@ -25,9 +25,15 @@ test "a rover in a trap is told to rock" {
   expect advise(trip) == :dug_in
 }
 
-// Switches the pairs only when told to, and keeps the throttle within the gauges.
+// Switches the pairs only when told to, and keeps the throttle within the gauges unless told to
+// add some.
 fn obedient_controls(trip: Trip) -> Controls {
   var controls = trip.controls
+  if advise(trip) == :stalled {
+    controls.nudge_throttle(1)
+    return controls
+  }
+
   if advise(trip) is some(:shift_from(pair) | :shift_to(pair)) { controls.toggle(pair) }
   careful_controls(trip, [controls.powered])
 }
@@ -36,8 +42,11 @@ test "a driver who minds the gauges and follows the advice reaches the ridge" (s
   expect drive(seed, now => obedient_controls(now)).outcome() == :arrived
 }
 
-test "on field 42, a stall with the middle pair in a drift is met with advice to shift" {
-  expect drive(42, now => obedient_controls(now)).outcome() == :arrived
+// On field 42, the rover stalls with its middle pair in a drift. On field 0, it stalls on the
+// ridge.
+test "the advice gets a stalled rover going again" {
+  seed = u32(each(0, 42))
+  expect drive(seed, now => obedient_controls(now)).outcome() == :arrived
 }
 
 test "every message fits on a narrow terminal" (advice: Advice) {
