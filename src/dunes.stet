@@ -6,12 +6,13 @@ import ./units { meter, slope_scale }
 
 // Where the rover starts, and where the ridge's sunlit top begins.
 pub const start = 6 * meter
-pub const goal = 116 * meter
+pub const goal = 122 * meter
 
 // Lengths here are in columns, and heights in units of sand.
 const landing_length = 100
 const landform_length = 140
 const ridge_length = 80
+const summit_length = 60
 const plateau_length = 100
 
 // This is the distance between two pairs, so a pocket of drift holds just one at a time.
@@ -108,6 +109,7 @@ pub fn generate(seed: u32) -> Field {
   profile.add_landform(edit rng, :dune)
   for landform in landforms { profile.add_landform(edit rng, landform) }
   profile.add_climb(edit rng, ridge_length, rng.between(270, 280), :rock)
+  profile.add(summit_length, 400, :rock)
   profile.add(plateau_length, 0, :rock)
 
   Field.new(List.filled_by(profile.heights.size, index => profile.column(index)))

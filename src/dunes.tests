@@ -19,3 +19,8 @@ test "a field has every kind of natural ground, and no cliffs" (seed: u32) {
     expect (columns[index].top() - columns[index - 1].top()).abs() <= 10
   }
 }
+
+test "the ridge is the highest ground" (seed: u32) {
+  columns = generate(seed).columns
+  expect columns.all(column => column.top() <= columns[column_at(goal)].top())
+}

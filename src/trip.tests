@@ -75,7 +75,7 @@ test "wild driving keeps all the sand" (seed: u32, moves: List<Controls>) {
 
 test "the clock runs from noon" {
   var trip = Trip.new(1)
-  expect trip.clock() == "12:00" and trip.distance_left() == 110 * meter
+  expect trip.clock() == "12:00" and trip.distance_left() == 116 * meter
   hold(edit trip, Controls {}, 1m)
   expect trip.clock() == "13:30" and trip.outcome() is none
 }

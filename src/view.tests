@@ -66,7 +66,7 @@ test "the dashboard shows the time, the distance and each pair" {
   game.press("dddddddddd2")
   game.wait(200ms)
   screen = game.screen()
-  for part in ["12:00", "110 m", "rear   SPIN", "middle off", "crust", "forward 10", "Ease off!"] {
+  for part in ["12:00", "116 m", "rear   SPIN", "middle off", "crust", "forward 10", "Ease off!"] {
     expect screen.contains(part)
   }
 }
