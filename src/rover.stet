@@ -1,7 +1,7 @@
 // The rover as a whole: three pairs of wheels push one body along the field.
 import arrays
 import ./controls { Controls }
-import ./field { Field, follows_from, is_undisturbed }
+import ./field { Field, column_width, follows_from, is_undisturbed }
 import ./ground { Ground, Load, grip, rolling_resistance }
 import ./suspension { Pair, Stance, mass }
 import ./units { meter, millimeter, slope_scale, ticks_per_second }
@@ -35,6 +35,13 @@ pub fn Rover.is_spinning(self) -> Bool { @wheels.any(each => each.is_spinning())
 
 // The contact of each pair, from the rear.
 pub fn Rover.contacts(self, field: Field) -> [Contact; 3] {
+  // Each pair has its own load, and the ground that's under it.
+  claim every pair in Pair.all {
+    result[Int(pair)].load == Stance.on(field, @x).loads()[Int(pair)]
+      and result[Int(pair)].ground
+        == field.columns[(@x + pair.offset).floor_div(column_width)].ground()
+  }
+
   loads = Stance.on(field, @x).loads()
   arrays.map(Pair.all, pair => {
     x = @x + pair.offset
@@ -50,6 +57,13 @@ pub fn Rover.step(edit self, edit field: Field, controls: Controls) {
   claim every index in 0..field.columns.size {
     is_undisturbed(old field, field, index)
       or any pair in Pair.all { @wheel(pair).can_disturb(@x + pair.offset, index) }
+  }
+
+  // A pair that was holding spins exactly when its motor pulls harder than it grips.
+  claim every pair in Pair.all {
+    limit = (old self).contacts(old field)[Int(pair)].grip()
+    (old self).wheel(pair).is_spinning()
+      or @wheel(pair).is_spinning() == (controls.pull(pair, old @speed).abs() > limit)
   }
 
   // A pair that's switched off never starts to spin.

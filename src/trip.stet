@@ -1,7 +1,7 @@
 // One run across a field, from noon until the ridge or nightfall.
 import ./controls { Controls }
 import ./dunes { goal, start }
-import ./field { Field, follows_from }
+import ./field { Field, follows_from, is_undisturbed }
 import ./rover { Rover }
 import ./units { ticks_per_second }
 
@@ -22,6 +22,8 @@ pub type Trip {
   claim @ticks <= afternoon_ticks
 
 pub fn Trip.new(seed: u32) -> Trip {
+  claim result.ticks == 0 and result.outcome() is none
+
   Trip { field: dunes.generate(seed), rover: Rover.new(start) }
 }
 
@@ -38,6 +40,11 @@ pub fn Trip.step(edit self) {
   // Each tick uses up daylight, and nothing changes once the run is over.
   claim if (old self).outcome() is none { @ticks == old @ticks + 1 } else { self == old self }
   claim follows_from(old @field, @field)
+
+  // With no wheel spinning, every rut stays just as it is, whichever way the rover is going.
+  claim if not @rover.is_spinning() {
+    every index in 0..@field.columns.size { is_undisturbed(old @field, @field, index) }
+  }
 
   if @outcome() is not none { return }
   @rover.step(edit @field, @controls)
