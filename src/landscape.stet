@@ -6,7 +6,7 @@ import ./ground { Ground }
 import ./picture { Picture, Rgb, rgb }
 
 pub table color_of(ground: Ground) -> Rgb {
-  :rock    => rgb(132, 128, 136)
+  :rock    => rgb(168, 172, 180)
   :crust   => rgb(168, 62, 44)
   :packed  => rgb(122, 94, 52)
   :sand    => rgb(226, 138, 66)
@@ -77,7 +77,7 @@ pub fn height_at(field: Field, x: F64, height_of: fn(Column) -> Int) -> F64 {
 fn color_below(column: Column, depth: F64) -> Rgb {
   piled = in_meters(max(column.gain(), 0) * unit_height)
   if column.sand == 0 or depth > in_meters(column.sand * unit_height) {
-    color_of(:rock).mix(night, 0.5 * depth.clamp(0.0, 1.0))
+    color_of(:rock).mix(night, 0.65 * depth.clamp(0.0, 1.0))
   } else if depth < piled + topsoil {
     color_of(column.ground())
   } else {

@@ -38,8 +38,8 @@ pub fn draw(edit frame: Frame, trip: Trip) {
   camera = Camera.new(picture, span, subject, Point { x: 0.33, y: 0.26 })
 
   landscape.draw_sky(edit picture, camera, hour)
-  draw_landmarks(edit picture, camera, trip)
   landscape.draw_ground(edit picture, camera, trip.field, hour)
+  draw_landmarks(edit picture, camera, trip)
   draw_rover(edit picture, camera, trip, hubs)
   picture.show(edit frame)
 

@@ -4,6 +4,7 @@ import extra/term_ui as ui
 import extra/tui { Frame, Run, Style }
 import ./camera { in_meters }
 import ./dashboard { bold, dim, plain }
+import ./dunes { goal }
 import ./field { Field, column_width, unit_height }
 import ./landscape { color_of, deep_sand }
 import ./picture { Picture, rgb }
@@ -98,7 +99,7 @@ fn ground_summary(field: Field) -> Text {
   depth = -field.columns[deepest].gain() * unit_height / millimeter
   dug = field.columns.sum(column => max(-column.gain(), 0))
   piled = field.columns.sum(column => max(column.gain(), 0))
-  "{churned} churned, up to {depth} mm deep. Sand units: {dug} dug out, {piled} piled up."
+  "Deepest rut {depth} mm, {churned} churned. Sand units: {dug} dug out, {piled} piled up."
 }
 
 // The whole field in profile. The row below it marks churned ground and the close-up's place.
@@ -150,7 +151,7 @@ fn draw_close_up(edit frame: Frame, field: Field, focus: Int) {
   }
 
   picture.show(edit frame)
-  caption =
-    "Ruts and piles around v, {meters(focus * column_width)} along, measured from the old surface"
+  from_ridge = meters((goal - focus * column_width).abs())
+  caption = "Ruts and piles around v, {from_ridge} from the ridge, against the old surface"
   frame.put(1, frame.rows - 1, caption, Style { dim: true })
 }

@@ -35,7 +35,7 @@ test "a trap shows as wasted turns and churned ground" {
   var trip = Trip.new(1)
   hold(edit trip, Controls { throttle: 10 }, 4m)
   log = log_of(trip)
-  expect log.contains("Night fell") and log.contains("churned, up to") and log.contains("xR")
+  expect log.contains("Night fell") and log.contains("Deepest rut") and log.contains("xR")
   expect log.lines()[3..6].all(line => line.contains("▒▒▒▒▒▒▒▒▒▒") and line.contains(" 9"))
 }
 
@@ -44,5 +44,5 @@ test "the summary counts the sand that was moved" {
   for _ in 0..6 { field.scoop(50, :forward) }
   expect field.deepest_rut() == 50
   expect ground_summary(field)
-    == "0.1 m churned, up to 20 mm deep. Sand units: 6 dug out, 6 piled up."
+    == "Deepest rut 20 mm, 0.1 m churned. Sand units: 6 dug out, 6 piled up."
 }

@@ -84,7 +84,7 @@ test "the log pauses the run, which goes on with its ruts as they were" {
   game.press("l")
   paused = game.app.trip
   game.wait(1s)
-  expect game.screen().contains("churned, up to")
+  expect game.screen().contains("Deepest rut")
   game.press("{right}l")
   expect game.app.screen is :driving and game.app.trip == paused
 }

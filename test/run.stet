@@ -36,7 +36,7 @@ fn main() {
   terminal.add("12dddddddddd".bytes)
   wait_for(terminal, edit screen, "Dug in!")
   terminal.add("l".bytes)
-  wait_for(terminal, edit screen, "churned, up to")
+  wait_for(terminal, edit screen, "Deepest rut")
   terminal.add("q".bytes)
 
   // Read to the end, since it can't end while the terminal's buffer is full.
