@@ -1,9 +1,8 @@
 // The rover as a whole: three pairs of wheels push one body along the field.
-import arrays
 import ./controls { Controls }
 import ./field { Field, column_width, follows_from, is_undisturbed }
 import ./ground { Ground, Load, grip, rolling_resistance }
-import ./suspension { Pair, Stance, mass }
+import ./suspension { Pair, Stance, mass, per_pair }
 import ./units { meter, millimeter, slope_scale, ticks_per_second }
 import ./wheel { Wheel, speed_change }
 
@@ -43,7 +42,7 @@ pub fn Rover.contacts(self, field: Field) -> [Contact; 3] {
   }
 
   loads = Stance.on(field, @x).loads()
-  arrays.map(Pair.all, pair => {
+  per_pair(pair => {
     x = @x + pair.offset
     Contact { ground: field.ground_at(x), load: loads[Int(pair)], slope: field.slope(x) }
   })

@@ -1,12 +1,11 @@
 // The view from the side: the rover on its suspension, in the landscape.
-import arrays
 import extra/tui { Frame, Style }
 import ./camera { Camera, Point, in_meters, speckle }
 import ./dunes { goal }
 import ./landscape { color_of, column_near, height_at, mark_of }
 import ./picture { Picture, Rgb, rgb }
 import ./rover { end_margin }
-import ./suspension { Pair, Stance, pivot_height, wheel_radius, wheel_spacing }
+import ./suspension { Pair, Stance, per_pair, pivot_height, wheel_radius, wheel_spacing }
 import ./trip { Trip, afternoon_ticks }
 import ./units { slope_scale }
 import ./wheel { Wheel }
@@ -52,7 +51,7 @@ pub fn draw(edit frame: Frame, trip: Trip) {
 
 fn hubs_of(trip: Trip) -> [Point; 3] {
   stance = Stance.on(trip.field, trip.rover.x)
-  arrays.map(Pair.all, pair => Point {
+  per_pair(pair => Point {
     x: in_meters(trip.rover.x + pair.offset),
     y: in_meters(stance.height(pair) + wheel_radius) - 0.04,
   })

@@ -1,7 +1,6 @@
 // The rocker-bogie suspension, seen from the side. The bogie is a seesaw on the rear and middle
 // wheels. The rocker is a longer one, from the bogie's pivot to the front wheels, and carries the
 // body.
-import arrays
 import ./field { Field }
 import ./ground { Load }
 import ./units { millimeter, slope_scale }
@@ -23,11 +22,16 @@ pub table Pair | offset: Int {
   front        | wheel_spacing
 }
 
+// A value for each pair, from the rear.
+pub fn per_pair<T>(value_for: fn(Pair) -> T) -> [T; 3] {
+  [value_for(:rear), value_for(:middle), value_for(:front)]
+}
+
 // How the rover sits on the ground. `heights` has the bottom of each pair, from the rear.
 pub data Stance { heights: [Int; 3] }
 
 pub fn Stance.on(field: Field, x: Int) -> Stance {
-  Stance { heights: arrays.map(Pair.all, pair => field.wheel_height(x + pair.offset)) }
+  Stance { heights: per_pair(pair => field.wheel_height(x + pair.offset)) }
 }
 
 pub fn Stance.height(self, pair: Pair) -> Int { @heights[Int(pair)] }
