@@ -17,6 +17,8 @@ const gauge_scale = 1200
 // A gauge warns once the pull is past this percentage of the grip.
 const warning_percent = 85
 
+const full_panel_width = 23
+
 const warning = Style { color: :rgb(250, 200, 70) }
 
 pub fn plain(text: Str) -> Run { Run { text } }
@@ -81,7 +83,7 @@ fn draw_pair(edit frame: Frame, trip: Trip, pair: Pair, left: Int, width: Int) {
   frame.put_row(left, 0, [
     bold("{key_for(pair)} {pair.name.pad_end(7)}"),
     Run { text: state, style: Style { color: state_color(trip, pair).color(), bold: true } },
-    dim("load {contact.load}".pad_start(10)),
+    figures("load {contact.load}".pad_start(10), width),
   ])
 
   // A motor fades as it spins up, which would hide how far the throttle has to be eased. So this is
@@ -91,8 +93,13 @@ fn draw_pair(edit frame: Frame, trip: Trip, pair: Pair, left: Int, width: Int) {
   frame.put_row(left, 2, [
     Run { text: "█ ", style: Style { color: color_of(contact.ground).color() } },
     plain(contact.ground.title.pad_end(12)),
-    dim("{pull}/{contact.grip()}".pad_start(9)),
+    figures("{pull}/{contact.grip()}".pad_start(9), width),
   ])
+}
+
+// A number that was cut off would mislead, so a narrow panel has none.
+fn figures(text: Str, width: Int) -> Run {
+  dim(if width >= full_panel_width { text } else { "" })
 }
 
 // The pull is a solid bar, inside a shaded one for the grip. Pull beyond the grip is drawn as !.

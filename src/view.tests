@@ -71,6 +71,12 @@ test "the dashboard shows the time, the distance and each pair" {
   }
 }
 
+test "a narrow terminal leaves out the numbers that it would cut off" {
+  var wide = Game.new(), narrow = Game.new((60, 18))
+  expect wide.screen().contains("load 1114") and wide.screen().contains("0/802")
+  expect narrow.screen().contains("2 middle on") and not narrow.screen().contains("load")
+}
+
 test "the gauges of a rover that's dug in show far too much pull" {
   var game = Game.new()
   hold(edit game.app.trip, Controls { throttle: 10 }, 30s)
