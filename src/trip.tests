@@ -1,3 +1,4 @@
+import random
 import ./field { column_width }
 import ./helpers { sand_in }
 import ./pilots { careful_controls, drive, every_pair, hold, pair_choices }
@@ -71,6 +72,25 @@ test "wild driving keeps all the sand" (seed: u32, moves: List<Controls>) {
   sand = sand_in(trip.field).sum()
   for controls in moves { hold(edit trip, controls, 3s) }
   expect sand_in(trip.field).sum() == sand
+}
+
+test "a whole afternoon of thrashing, anywhere on the field, keeps the sand and its scars" (
+  seed: u32,
+) {
+  var rng = random.new(seed), trip = Trip.new(seed)
+  trip.rover = Rover.new(rng.between(start, goal - meter))
+  sand = sand_in(trip.field).sum()
+  while trip.outcome() is none {
+    churned = trip.field.columns.map(column => column.is_churned())
+    powered = [rng.chance(0.6), rng.chance(0.6), rng.chance(0.6)]
+    hold(
+      edit trip,
+      Controls { throttle: rng.between(-10, 10), powered },
+      100ms * rng.between(1, 60),
+    )
+    expect sand_in(trip.field).sum() == sand and trip.rover.speed.abs() < 3 * meter
+    for index, column in trip.field.columns { expect column.is_churned() or not churned[index] }
+  }
 }
 
 test "the clock runs from noon" {
