@@ -14,3 +14,15 @@
 5. I win by reaching the ridge before nightfall, and no other way. Once the run is over, it's over.
 6. The trip log tells the truth: wheel turns exceed the distance traveled only by what I spun away.
 7. The game is fair. Care gets me across, flooring it digs me in, and rocking can get me out.
+
+## Other rules
+- The ridge is 116 m from the start, and is the highest ground. Reaching it on the last tick counts.
+- The clock stops during the briefing and the trip log, and slows with a terminal that can't keep up.
+- The brakes work on every pair that isn't spinning, whether it's on or off. With every pair off and
+  the throttle open, the rover coasts.
+- The lander stops the rover 2 m behind the start.
+- Crust that's dug into becomes churned sand. Thin sand can be dug down to rock, which can't be dug.
+- A wheel can't throw sand onto a pile that's 18 cm above it, so a hole stops getting deeper.
+- Steep banks slide only beside a wheel that's digging. There's no wind.
+- The distance traveled is horizontal, and includes backing up.
+- Trying again starts on untouched sand. Nothing is saved.
