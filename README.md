@@ -39,7 +39,7 @@ of the field, and shows the ruts and piles close up.
 These hold for every tick of the simulation that finishes. That a tick never panics is only tested.
 
 - Sand is counted in whole units, and its total never changes.
-- Sand moves only within a meter of a spinning pair. With none spinning, every rut stays exactly as
+- Sand moves only within about a meter of a spinning pair. With none spinning, every rut stays just as
   it is, in either direction. A column's count of the sand that has come and gone, which is what
   marks it as churned, never goes down.
 - The loads on the pairs add up to the rover's weight. More load never gives less grip, and no ground
