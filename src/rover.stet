@@ -26,7 +26,12 @@ pub type Rover {
   pub readonly wheels: [Wheel; 3],
 }
 
-pub fn Rover.new(x: Int) -> Rover { Rover { x, wheels: [Wheel.new(); 3] } }
+pub fn Rover.new(x: Int) -> Rover {
+  claim result.x == x and result.speed == 0 and result.traveled == 0
+  claim every wheel in result.wheels { wheel.slip == 0 and wheel.turned == 0 }
+
+  Rover { x, wheels: [Wheel.new(); 3] }
+}
 
 pub fn Rover.wheel(self, pair: Pair) -> Wheel { @wheels[Int(pair)] }
 
@@ -77,6 +82,19 @@ pub fn Rover.step(edit self, edit field: Field, controls: Controls) {
   claim every pair in Pair.all {
     @wheel(pair).is_spinning()
       or @wheel(pair).turned - (old self).wheel(pair).turned == @traveled - old @traveled
+  }
+
+  // Each pair's rims go as far as the rover, plus their own slip. Either way counts as turning.
+  claim every index in 0..3 {
+    (was, now) = ((old @wheels)[index], @wheels[index])
+    now.rotation - was.rotation == @x - old @x + now.slip / ticks_per_second
+      and now.turned - was.turned == (now.rotation - was.rotation).abs()
+  }
+
+  // So a pair's turning differs from the distance traveled by no more than it slipped.
+  claim every index in 0..3 {
+    excess = @wheels[index].turned - (old @wheels)[index].turned - (@traveled - old @traveled)
+    excess.abs() * ticks_per_second <= @wheels[index].slip.abs()
   }
 
   contacts = @contacts(field)

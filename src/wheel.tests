@@ -40,3 +40,14 @@ test "a pair that's off the ground spins without digging" {
 
   expect wheel.is_spinning() and sand_in(field) == sand_in(flat(:drift))
 }
+
+test "a spinning pair turns by the rover's movement plus its slip, counted once" {
+  // A pull of 250 newtons past the grip spins the rims up by 20 mm a second, in one tick.
+  (pull, moved, rotation) =
+    each((530, 0, 400), (530, 1000, 1400), (-530, 1000, 600), (-530, 0, -400))
+  var wheel = Wheel.new()
+  _ = wheel.drive(pull, 1000, :drift)
+  wheel.turn(moved)
+  expect wheel.slip == pull.sign() * 20 * millimeter
+  expect wheel.rotation == rotation and wheel.turned == rotation.abs()
+}
