@@ -165,19 +165,34 @@ fn Field.column_to_scoop(self, hub: Int) -> Int {
   best
 }
 
-// A wheel over the column `hub` spins toward `direction`. It scoops one unit of sand from beneath
-// itself, and throws it the other way. Then any bank nearby that's too steep slides a little.
+// Takes at most one unit of sand from beneath a wheel that's spinning toward `direction`, and drops
+// it on the other side.
+fn Field.throw_unit(edit self, hub: Int, direction: Direction) {
+  claim every index in 0..@columns.size {
+    gained = @columns[index].sand - (old @columns)[index].sand
+    ahead = (if direction is :forward { index - hub } else { hub - index }) * column_width
+    gained == 0
+      or (gained == -1 and ahead.abs() <= 200 * millimeter)
+      or (gained == 1 and ahead == -500 * millimeter)
+  }
+
+  source = @column_to_scoop(hub)
+  pile = hub - direction.sign * throw_distance
+  if @columns[pile].top() - @columns[source].top() < highest_throw { @move_unit(source, pile) }
+}
+
+// A wheel over the column `hub` spins toward `direction`, and throws a unit of sand. Then any bank
+// nearby that's too steep slides a little.
 pub fn Field.scoop(edit self, hub: Int, direction: Direction) {
   claim every index in 0..@columns.size {
     if index < hub - reach or index > hub + reach { is_undisturbed(old self, self, index) }
   }
 
+  claim before Field.throw_unit(_, from, toward) { from == hub and toward == direction }
+
   // Even a wheel that's too deep to throw any sand loosens what it's on.
   @columns[hub].is_packed = false
-
-  source = @column_to_scoop(hub)
-  pile = hub - direction.sign * throw_distance
-  if @columns[pile].top() - @columns[source].top() < highest_throw { @move_unit(source, pile) }
+  @throw_unit(hub, direction)
 
   for index in hub - reach..hub + reach {
     step = @columns[index + 1].top() - @columns[index].top()

@@ -26,6 +26,16 @@ test "the banks slide, so a hole doesn't become a shaft" {
   expect field.columns.all(column => column.top().abs() < 60)
 }
 
+test "a hole stops getting deeper once its pile is 18 cm above it" {
+  var field = Field.new(List.filled_by(100, index => {
+    Column.new(if index == 45 { 35 } else { 0 }, 200, :sand)
+  }))
+
+  for _ in 0..3 { field.throw_unit(50, :forward) }
+  expect unit_height == 5 * millimeter and field.columns[45].gain() == 1
+  expect sand_in(after_scoops(1000, :forward)) == sand_in(after_scoops(5000, :forward))
+}
+
 test "there's nothing to scoop from bare rock" {
   var field = flat(:rock)
   field.scoop(50, :forward)

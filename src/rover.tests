@@ -1,5 +1,5 @@
 import ./controls { Throttle }
-import ./field { Column }
+import ./field { Column, column_at }
 import ./helpers { flat, ramp, sand_in }
 
 const start = 10 * meter
@@ -89,4 +89,14 @@ test "the rover stops at either end of the field" {
   expect 0 <= bench.rover.x - end_margin < millimeter
   bench.hold(10, 40s)
   expect 0 <= bench.field.length() - end_margin - bench.rover.x < millimeter
+}
+
+test "each pair piles sand behind itself, which in reverse is toward the ridge" {
+  (pair, way) = (each(Pair.all), each(-1, 1))
+  var bench = Bench.new(flat(:drift))
+  bench.hold(10 * way, 2s, per_pair(other => other == pair))
+
+  hub = column_at(bench.rover.x + pair.offset)
+  gains = bench.field.columns.map(column => column.gain())
+  expect gains[hub] < -10 and gains[hub - 5 * way] > 10 and gains[hub + 5 * way] <= 0
 }

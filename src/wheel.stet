@@ -78,6 +78,11 @@ pub fn Wheel.work_ground(edit self, edit field: Field, x: Int, load: Load, is_mo
     @can_disturb(x, index) or is_undisturbed(old field, field, index)
   }
 
+  // It scoops where it stands, and the way that its rims are slipping.
+  claim before Field.scoop(_, column, toward) {
+    column == x.floor_div(column_width) and (toward is :forward) == (old @slip > 0)
+  }
+
   hub = column_at(x)
   if not @is_spinning() {
     if is_moving { field.pack(hub) }
