@@ -20,7 +20,7 @@ const throw_distance = 5
 const highest_throw = 36
 
 // It disturbs nothing that's more than this many columns from its hub.
-pub const reach = 10
+const reach = 10
 
 // Sand that's shaken slides off a step of more than this many units.
 const steepest_step = 12
@@ -39,6 +39,7 @@ pub type Column {
   // Whether a wheel has rolled over it since the last of those.
   pub readonly is_packed: Bool = false,
 }
+  claim (@sand - @original_sand).abs() <= @stirred
 
 pub fn Column.new(bedrock: Int, sand: Size, ground: Ground) -> Column {
   Column { bedrock, sand, original_sand: sand, original_ground: ground }
@@ -54,6 +55,13 @@ pub fn Column.gain(self) -> Int { @sand - @original_sand }
 pub fn Column.is_churned(self) -> Bool { @stirred >= units_to_churn }
 
 pub fn Column.ground(self) -> Ground {
+  claim if @stirred == 0 and @sand > 0 { result == @original_ground }
+
+  // Neither a rut nor a pile of 3 cm looks untouched, nor one that has been leveled again.
+  claim if @is_churned() or (@sand - @original_sand).abs() * unit_height >= 30 * millimeter {
+    @is_churned() and if @sand == 0 { result is :rock } else { result is :churned | :packed }
+  }
+
   if @sand == 0 { return :rock }
   if not @is_churned() { return @original_ground }
   if @is_packed { :packed } else { :churned }
@@ -70,7 +78,8 @@ pub type Field { pub readonly columns: List<Column> }
   // No sand comes or goes, and no trace of a rut is wiped out.
   claim every method { follows_from(old self, self) }
 
-// Whether `after` has the sand and the bedrock of `before`, and is churned wherever that was.
+// Whether `after` has the sand, the bedrock and the natural ground of `before`, and is churned
+// wherever that was.
 pub spec fn follows_from(before: Field, after: Field) -> Bool {
   after.columns.size == before.columns.size
     and after.columns.sum(column => column.sand) == before.columns.sum(column => column.sand)
@@ -78,14 +87,19 @@ pub spec fn follows_from(before: Field, after: Field) -> Bool {
       now = after.columns[index]
       now.bedrock == was.bedrock
         and now.original_sand == was.original_sand
+        and now.original_ground == was.original_ground
         and now.stirred >= was.stirred
+        and (now.is_churned() or not was.is_churned())
     }
 }
 
-// Whether the column at `index` is as deep, and as churned, in both.
+// Whether the column at `index` is as deep, as churned and of the same kind in both, except that
+// churned sand may have been packed.
 pub spec fn is_undisturbed(before: Field, after: Field, index: Int) -> Bool {
-  after.columns[index].sand == before.columns[index].sand
-    and after.columns[index].stirred == before.columns[index].stirred
+  (was, now) = (before.columns[index], after.columns[index])
+  now.sand == was.sand
+    and now.stirred == was.stirred
+    and (now.ground() == was.ground() or (was.ground() is :churned and now.ground() is :packed))
 }
 
 pub fn Field.new(take columns: List<Column>) -> Field {
@@ -185,7 +199,7 @@ fn Field.throw_unit(edit self, hub: Int, direction: Direction) {
 // nearby that's too steep slides a little.
 pub fn Field.scoop(edit self, hub: Int, direction: Direction) {
   claim every index in 0..@columns.size {
-    if index < hub - reach or index > hub + reach { is_undisturbed(old self, self, index) }
+    if index < hub - reach or index > hub + reach { @columns[index] == (old @columns)[index] }
   }
 
   claim before Field.throw_unit(_, from, toward) { from == hub and toward == direction }
@@ -204,6 +218,7 @@ pub fn Field.scoop(edit self, hub: Int, direction: Direction) {
 // A wheel rolls over the column `hub` without spinning. That firms up churned sand, but moves none.
 pub fn Field.pack(edit self, hub: Int) {
   claim every index in 0..@columns.size { is_undisturbed(old self, self, index) }
+  claim every index in 0..@columns.size { index == hub or @columns[index] == (old @columns)[index] }
 
   @columns[hub].is_packed = true
 }

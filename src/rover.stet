@@ -4,7 +4,7 @@ import ./field { Field, column_width, follows_from, is_undisturbed }
 import ./ground { Ground, Load, grip, rolling_resistance }
 import ./suspension { Pair, Stance, mass, per_pair }
 import ./units { meter, millimeter, slope_scale, ticks_per_second }
-import ./wheel { Wheel, speed_change }
+import ./wheel { Wheel, is_over, speed_change }
 
 // Plowing through sand costs this many newtons at a meter a second, and grows with its square.
 const drag = 1300
@@ -61,6 +61,14 @@ pub fn Rover.step(edit self, edit field: Field, controls: Controls) {
   claim every index in 0..field.columns.size {
     is_undisturbed(old field, field, index)
       or any pair in Pair.all { @wheel(pair).can_disturb(@x + pair.offset, index) }
+  }
+
+  // Nothing else about a column changes either, unless a pair is rolling over it.
+  claim every index in 0..field.columns.size {
+    field.columns[index] == (old field).columns[index] or any pair in Pair.all {
+      @wheel(pair).can_disturb(@x + pair.offset, index)
+        or (@x != old @x and is_over(@x + pair.offset, index))
+    }
   }
 
   // A pair that was holding spins exactly when its motor pulls harder than it grips.

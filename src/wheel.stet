@@ -1,5 +1,5 @@
 // One pair of wheels: whether it holds or spins, and what that does to the sand.
-import ./field { Direction, Field, column_at, column_width, follows_from, is_undisturbed, reach }
+import ./field { Direction, Field, column_at, column_width, follows_from, is_undisturbed }
 import ./ground { Ground, Load, grip }
 import ./units { meter, millimeter, ticks_per_second }
 
@@ -66,9 +66,15 @@ pub fn Wheel.turn(edit self, moved: Int) {
   @rotation += rim_moved
 }
 
-// Whether this pair, at `x`, may move the sand in the column at `index`.
+// Whether this pair, at `x`, may move the sand in the column at `index`. The distance is to the
+// column's middle. It's written out here so that the code can't widen it unnoticed.
 pub spec fn Wheel.can_disturb(self, x: Int, index: Int) -> Bool {
-  @slip != 0 and x.floor_div(column_width) - reach <= index <= x.floor_div(column_width) + reach
+  @slip != 0 and (index * column_width + column_width / 2 - x).abs() <= 1050 * millimeter
+}
+
+// Whether `x` is over the column at `index`.
+pub spec fn is_over(x: Int, index: Int) -> Bool {
+  index * column_width <= x < (index + 1) * column_width
 }
 
 // Works on the ground at `x` for one tick. A spinning pair digs, and a rolling one packs.
@@ -78,9 +84,15 @@ pub fn Wheel.work_ground(edit self, edit field: Field, x: Int, load: Load, is_mo
     @can_disturb(x, index) or is_undisturbed(old field, field, index)
   }
 
+  claim every index in 0..field.columns.size {
+    field.columns[index] == (old field).columns[index]
+      or @can_disturb(x, index)
+      or (is_moving and is_over(x, index))
+  }
+
   // It scoops where it stands, and the way that its rims are slipping.
   claim before Field.scoop(_, column, toward) {
-    column == x.floor_div(column_width) and (toward is :forward) == (old @slip > 0)
+    is_over(x, column) and (toward is :forward) == (old @slip > 0)
   }
 
   hub = column_at(x)
