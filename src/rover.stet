@@ -125,13 +125,14 @@ fn Rover.push_body(edit self, contacts: [Contact; 3], controls: Controls) {
   var force = 0, friction = drag * (@speed / millimeter).pow(2) / (meter / millimeter).pow(2)
   for pair in Pair.all {
     contact = contacts[Int(pair)]
+
+    // A spinning pair is already using its grip, even in the tick in which it stops spinning.
+    if controls.is_braking() and not @wheel(pair).is_spinning() { friction += contact.grip() }
+
     pull = controls.pull(pair, @speed + @wheel(pair).slip)
     force += @wheels[Int(pair)].drive(pull, contact.load, contact.ground)
     force -= contact.load * contact.slope / slope_scale
     friction += rolling_resistance(contact.load, contact.ground)
-
-    // A spinning pair is already using its grip.
-    if controls.is_braking() and not @wheel(pair).is_spinning() { friction += contact.grip() }
   }
 
   // Friction can stop the rover or hold it, but never sends it the other way.

@@ -100,3 +100,16 @@ test "each pair piles sand behind itself, which in reverse is toward the ridge" 
   gains = bench.field.columns.map(column => column.gain())
   expect gains[hub] < -10 and gains[hub - 5 * way] > 10 and gains[hub + 5 * way] <= 0
 }
+
+test "a pair that stops spinning doesn't both push and brake in that tick" {
+  // The rover is backing up with its pairs spinning forward, as it does when it's rocked.
+  var bench = Bench.new(flat(:rock))
+  bench.hold(-10, 3s)
+  for edit wheel in bench.rover.wheels { _ = wheel.drive(1100, 1113, :rock) }
+  var braked = copy bench
+  braked.rover.wheels = [Wheel.new(); 3]
+
+  bench.hold(0, 20ms)
+  braked.hold(0, 20ms)
+  expect not bench.rover.is_spinning() and bench.rover.speed <= braked.rover.speed < 0
+}
