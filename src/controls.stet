@@ -42,11 +42,18 @@ claim every controls: Controls {
   }
 }
 
+// A motor's share fades to nothing as its rims reach 2.4 meters a second the way it's turning them.
+pub spec fn Controls.faded_share(self, pair: Pair, rim_speed: Int) -> Int {
+  speed = if @throttle < 0 { -rim_speed } else { rim_speed }
+  @share(pair) * (2_400_000 - max(0, min(speed, 2_400_000))) / 2_400_000
+}
+
 // The pull of this pair's motor while its rims are moving at `rim_speed`.
 pub fn Controls.pull(self, pair: Pair, rim_speed: Int) -> Int {
   claim if not @is_powered(pair) { result == 0 }
   claim if @throttle >= 0 { 0 <= result <= @share(pair) } else { @share(pair) <= result <= 0 }
   claim if rim_speed == 0 { result == @share(pair) }
+  claim result == @faded_share(pair, rim_speed)
 
   speed_with_throttle = (rim_speed * @throttle.sign()).clamp(0, free_speed)
   @share(pair) * (free_speed - speed_with_throttle) / free_speed

@@ -39,11 +39,12 @@ pub fn Rover.is_spinning(self) -> Bool { @wheels.any(each => each.is_spinning())
 
 // The contact of each pair, from the rear.
 pub fn Rover.contacts(self, field: Field) -> [Contact; 3] {
-  // Each pair has its own load, and the ground that's under it.
+  // Each pair has its own load, and the ground and the slope that are under it.
   claim every pair in Pair.all {
     result[Int(pair)].load == Stance.on(field, @x).loads()[Int(pair)]
       and result[Int(pair)].ground
         == field.columns[(@x + pair.offset).floor_div(column_width)].ground()
+      and result[Int(pair)].slope == field.slope(@x + pair.offset)
   }
 
   loads = Stance.on(field, @x).loads()
@@ -51,6 +52,41 @@ pub fn Rover.contacts(self, field: Field) -> [Contact; 3] {
     x = @x + pair.offset
     Contact { ground: field.ground_at(x), load: loads[Int(pair)], slope: field.slope(x) }
   })
+}
+
+// A newton changes the speed of 900 kg by 200/9 micrometers a second, in one tick.
+spec fn speed_from(force: Int) -> Int { force * 200 / 9 }
+
+// What the slope under a pair does to the body. It's negative on a climb.
+spec fn gravity(contact: Contact) -> Int { -(contact.load * contact.slope / 1000) }
+
+spec fn rolling(contact: Contact) -> Int { contact.load * contact.ground.resistance / 100 }
+
+spec fn plowing(speed: Int) -> Int { 1300 * ((speed / 1000) * (speed / 1000)) / 1_000_000 }
+
+spec fn Rover.traction(self, pair: Pair, contact: Contact, controls: Controls) -> Int {
+  wheel = @wheels[Int(pair)]
+  wheel.push(controls.faded_share(pair, @speed + wheel.slip), grip(contact.load, contact.ground))
+}
+
+spec fn Rover.braking(self, pair: Pair, contact: Contact, controls: Controls) -> Int {
+  is_braked = controls.throttle == 0 and @wheels[Int(pair)].slip == 0
+  if is_braked { grip(contact.load, contact.ground) } else { 0 }
+}
+
+// The speed after one tick, unless the field ends first.
+spec fn Rover.next_speed(self, contacts: [Contact; 3], controls: Controls) -> Int {
+  push = Pair.all.sum(pair => {
+    @traction(pair, contacts[Int(pair)], controls) + gravity(contacts[Int(pair)])
+  })
+
+  friction = Pair.all.sum(pair => {
+    @braking(pair, contacts[Int(pair)], controls) + rolling(contacts[Int(pair)])
+  })
+
+  free = @speed + speed_from(push)
+  lost = speed_from(plowing(@speed) + friction)
+  if free > lost { free - lost } else if free < -lost { free + lost } else { 0 }
 }
 
 // Advances by one tick.
@@ -82,6 +118,18 @@ pub fn Rover.step(edit self, edit field: Field, controls: Controls) {
   claim every pair in Pair.all {
     if @wheel(pair).is_spinning() {
       controls.is_powered(pair) or (old self).wheel(pair).is_spinning()
+    }
+  }
+
+  // The body's speed changes by just what the pairs, the slopes and friction give it, and it moves
+  // at that speed. Only an end of the field stops it otherwise.
+  claim {
+    speed = (old self).next_speed((old self).contacts(old field), controls)
+    x = old @x + speed / ticks_per_second
+    if 4 * meter <= x <= field.columns.size * column_width - 4 * meter {
+      @speed == speed and @x == x
+    } else {
+      @speed == 0 and @x == old @x
     }
   }
 
@@ -120,23 +168,52 @@ fn Rover.roll(edit self, pair: Pair, moved: Int, edit field: Field, contacts: [C
   wheel.work_ground(edit field, @x + pair.offset, contacts[Int(pair)].load, moved != 0)
 }
 
+// What one pair does to the body. `push` is forward, and `friction` is against the motion.
+data Forces { push: Int, friction: Int }
+
+fn Rover.drive(edit self, pair: Pair, contact: Contact, controls: Controls) -> Forces {
+  claim result.push == (old self).traction(pair, contact, controls) + gravity(contact)
+  claim result.friction == (old self).braking(pair, contact, controls) + rolling(contact)
+
+  // Driving, spinning and braking together never take more than the pair's grip.
+  claim (result.push - gravity(contact)).abs() + (result.friction - rolling(contact))
+    <= grip(contact.load, contact.ground)
+
+  // A spinning pair is already using its grip, even in the tick in which it stops spinning.
+  brakes = if controls.is_braking() and not @wheel(pair).is_spinning() { contact.grip() } else { 0 }
+  pull = controls.pull(pair, @speed + @wheel(pair).slip)
+  traction = @wheels[Int(pair)].drive(pull, contact.load, contact.ground)
+  Forces {
+    push: traction - contact.load * contact.slope / slope_scale,
+    friction: brakes + rolling_resistance(contact.load, contact.ground),
+  }
+}
+
 // Changes the speed by the forces on each pair.
 fn Rover.push_body(edit self, contacts: [Contact; 3], controls: Controls) {
-  var force = 0, friction = drag * (@speed / millimeter).pow(2) / (meter / millimeter).pow(2)
-  for pair in Pair.all {
-    contact = contacts[Int(pair)]
+  claim @speed == (old self).next_speed(contacts, controls)
 
-    // A spinning pair is already using its grip, even in the tick in which it stops spinning.
-    if controls.is_braking() and not @wheel(pair).is_spinning() { friction += contact.grip() }
+  spec was = self
+  rear = @drive(:rear, contacts[0], controls)
+  middle = @drive(:middle, contacts[1], controls)
+  front = @drive(:front, contacts[2], controls)
+  push = rear.push + middle.push + front.push
+  plowed = drag * (@speed / millimeter).pow(2) / (meter / millimeter).pow(2)
+  friction = plowed + rear.friction + middle.friction + front.friction
+  prove plowed == plowing(@speed)
+  prove speed_change(push, mass) == speed_from(push)
+  prove speed_change(friction, mass) == speed_from(friction)
+  prove friction >= 0
+  prove push == Pair.all.sum(pair => {
+    was.traction(pair, contacts[Int(pair)], controls) + gravity(contacts[Int(pair)])
+  })
 
-    pull = controls.pull(pair, @speed + @wheel(pair).slip)
-    force += @wheels[Int(pair)].drive(pull, contact.load, contact.ground)
-    force -= contact.load * contact.slope / slope_scale
-    friction += rolling_resistance(contact.load, contact.ground)
-  }
+  prove friction - plowed == Pair.all.sum(pair => {
+    was.braking(pair, contacts[Int(pair)], controls) + rolling(contacts[Int(pair)])
+  })
 
   // Friction can stop the rover or hold it, but never sends it the other way.
-  unchecked = @speed + speed_change(force, mass)
+  unchecked = @speed + speed_change(push, mass)
   @speed = unchecked.sign() * max(unchecked.abs() - speed_change(friction, mass), 0)
 }
 

@@ -30,9 +30,21 @@ pub fn Wheel.new() -> Wheel { Wheel {} }
 
 pub fn Wheel.is_spinning(self) -> Bool { @slip != 0 }
 
+// How hard this pair pushes the rover, given its motor's pull and its grip. A spinning pair pushes
+// the way that it's slipping, and loses up to a fifth of its grip.
+pub spec fn Wheel.push(self, pull: Int, limit: Int) -> Int {
+  if @slip == 0 { return max(-limit, min(pull, limit)) }
+  traction = limit * (100 - 20 * min(@slip.abs(), 600 * millimeter) / (600 * millimeter)) / 100
+  if @slip > 0 { traction } else { -traction }
+}
+
 // Applies the motor's `pull` for one tick, and returns how hard the pair pushes the rover.
 pub fn Wheel.drive(edit self, pull: Int, load: Load, ground: Ground) -> Int {
   claim result.abs() <= grip(load, ground)
+  claim result == (old self).push(pull, grip(load, ground))
+
+  // With no power, a pair can only spin down.
+  claim if pull == 0 { @slip.abs() <= (old @slip).abs() }
 
   // A pair that's holding starts to spin exactly when it's asked for more than its grip.
   claim if not (old self).is_spinning() {
