@@ -26,7 +26,14 @@ pub fn Controls.nudge_throttle(edit self, notches: Throttle) {
 
 pub fn Controls.reverse(edit self) { @throttle = -@throttle }
 
-pub fn Controls.toggle(edit self, pair: Pair) { @powered[Int(pair)] = not @is_powered(pair) }
+pub fn Controls.toggle(edit self, pair: Pair) {
+  claim @throttle == old @throttle
+  claim every other in Pair.all {
+    (@is_powered(other) != (old self).is_powered(other)) == (other == pair)
+  }
+
+  @powered[Int(pair)] = not @is_powered(pair)
+}
 
 // The pull of this pair's motor from a standstill. The pairs that are on share the power equally.
 pub fn Controls.share(self, pair: Pair) -> Int {
@@ -39,6 +46,13 @@ claim every controls: Controls {
   if Pair.all.any(pair => controls.is_powered(pair)) {
     (controls.share(:rear) + controls.share(:middle) + controls.share(:front)) * full_throttle
       == max_pull * controls.throttle
+  }
+}
+
+// No pair that's on gets more than another.
+claim every controls: Controls, one: Pair, other: Pair {
+  if controls.is_powered(one) and controls.is_powered(other) {
+    controls.share(one) == controls.share(other)
   }
 }
 

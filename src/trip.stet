@@ -8,6 +8,9 @@ import ./units { ticks_per_second }
 // The afternoon lasts four minutes of play.
 pub const afternoon_ticks = 4 * 60 * ticks_per_second
 
+// The briefing and README.md give these figures.
+claim afternoon_ticks == 240 * ticks_per_second and goal - start == 116_000_000
+
 const noon = 12 * 60
 const afternoon_minutes = 6 * 60
 
@@ -23,6 +26,7 @@ pub type Trip {
 
 pub fn Trip.new(seed: u32) -> Trip {
   claim result.ticks == 0 and result.outcome() is none
+  claim result.rover == Rover.new(start)
 
   Trip { field: dunes.generate(seed), rover: Rover.new(start) }
 }
@@ -35,11 +39,23 @@ pub fn Trip.outcome(self) -> Outcome? {
   if @rover.x >= goal { :arrived } else if @ticks == afternoon_ticks { :nightfall } else { none }
 }
 
+// The rover and the field after one step of the rover. This is for claims, which can't edit.
+fn after_step(take rover: Rover, take field: Field, controls: Controls) -> (Rover, Field) {
+  rover.step(edit field, controls)
+  (rover, field)
+}
+
 // Advances by one tick.
 pub fn Trip.step(edit self) {
   // Each tick uses up daylight, and nothing changes once the run is over.
   claim if (old self).outcome() is none { @ticks == old @ticks + 1 } else { self == old self }
   claim follows_from(old @field, @field)
+
+  // A tick is one step of the rover with the player's controls, and so keeps that step's claims.
+  claim @controls == old @controls
+  claim if (old self).outcome() is none {
+    (@rover, @field) == after_step(old @rover, old @field, @controls)
+  }
 
   // With no wheel spinning, every rut stays just as it is, whichever way the rover is going.
   claim if not @rover.is_spinning() {
