@@ -1,3 +1,8 @@
+import ./controls { Controls }
+import ./field { column_at }
+import ./pilots { hold }
+import ./suspension { Stance }
+
 fn gauge_text(pull: Int, grip: Int) -> Text { gauge(pull, grip, 12).map(run => run.text).join("") }
 
 test gauge_text {
@@ -9,6 +14,23 @@ test gauge_text {
   2700, 2000 => "███████████!"
 }
 
+type Force = Int where 0 <= it <= 3400
+type Width = Int where 1 <= it <= 37
+
+test "a gauge fills its width, and shows an excess just when the pull is past the grip" (
+  pull: Force,
+  grip: Force,
+  width: Width,
+) {
+  text = gauge(pull, grip, width).map(run => run.text).join("")
+  expect text.char_count() == width and text.contains("!") == (pull > grip)
+}
+
+test "a gauge turns yellow before its pair spins" {
+  expect gauge(510, 600, 12)[0].style != warning
+  expect gauge(each(511, 600, 601), 600, 12)[0].style == warning
+}
+
 fn lever_text(throttle: Throttle) -> Text {
   "{lever(throttle).map(run => run.text).join("").trim()}"
 }
@@ -17,4 +39,66 @@ test lever_text {
   0   => "Throttle ··········|·········· brakes"
   3   => "Throttle ··········|>>>······· forward 3"
   -10 => "Throttle <<<<<<<<<<|·········· reverse 10"
+}
+
+// The header, and then the instruments.
+fn rows_of(trip: Trip) -> List<Text> {
+  var session = ui.Session.new((80, 6))
+  frame = session.render((edit provider) => with ui.View = edit provider {
+    header(trip)
+    instruments(trip)
+  })
+
+  frame.text().lines().map(line => "{line.trim_end()}")
+}
+
+test "three pairs on three kinds of ground each have their own panel" {
+  var trip = Trip.new(7)
+  while trip.rover.x < 9_500_000 { hold(edit trip, Controls { throttle: 4 }, 20ms) }
+  hold(edit trip, Controls { throttle: 10, powered: [false, false, true] }, 1200ms)
+  trip.controls = Controls { throttle: -3, powered: [true, false, true] }
+  expect rows_of(trip)[1..] == [
+    " 1 rear   on   load 1119   2 middle off  load 1110   3 front  SPIN load 1111",
+    " ███████░░░░░░░░········   ░░░░░░░░░··············   █████!!················",
+    " █ crust         405/805   █ sand            0/488   █ churned       405/288",
+    " Throttle ·······<<<|·········· reverse 3   0.30 m/s",
+    " The wheels are spinning. Ease off!",
+  ]
+}
+
+type Moves = List<Controls> where it.size <= 20
+
+test "each panel shows its own pair's state, load, ground, pull and grip" (
+  seed: u32,
+  moves: Moves,
+) {
+  var trip = Trip.new(seed)
+  hold(edit trip, Controls { throttle: 5 }, 5s)
+  for controls in moves { hold(edit trip, controls, 2s) }
+
+  rows = rows_of(trip).map(row => row.pad_end(80).char_list())
+  loads = Stance.on(trip.field, trip.rover.x).loads()
+  for index, name in ["rear", "middle", "front"] {
+    panel = rows[1..4].map(row => row[26 * index..26 * (index + 1)].map(c => "{c}").join(""))
+    ground = trip.field.columns[column_at(trip.rover.x) + 11 * (index - 1)].ground()
+    grip = loads[index] * ground.friction / 100
+    pull = trip.controls.pull(Pair.all[index], trip.rover.speed).abs()
+    state = match (trip.controls.powered[index], trip.rover.wheels[index].slip) {
+      (false, _) => "off"
+      (true, 0) => "on"
+      else => "SPIN"
+    }
+
+    expect panel[0].words().list().join(" ") == "{index + 1} {name} {state} load {loads[index]}"
+    expect panel[1].trim() == gauge(pull, grip, 23).map(run => run.text).join("")
+    expect panel[2].words().list().join(" ") == "█ {ground.title} {pull}/{grip}"
+  }
+}
+
+test "the header tracks the daylight and the way to the ridge" {
+  var trip = Trip.new(7)
+  hold(edit trip, Controls { throttle: 5 }, 30s)
+  hold(edit trip, Controls {}, 90s)
+  expect rows_of(trip)[0]
+    == " 15:00 ━━━━━━━━━────────── dark at 18:00   96 m ━━━──────────────── to the ridge"
 }
