@@ -29,7 +29,9 @@ one is in a pocket of pale drift, switch it off and the others can pull harder. 
 and so grip, off the front pair.
 
 If you're dug in, set the throttle near 5 and press r to back up, and r again to charge. Rolling
-packs churned sand, and spinning loosens it again.
+packs churned sand, and spinning loosens it again. A deep hole on a climb takes more, and up to a
+minute or two: back up at 7, for as much as a meter, and then charge, by turns within the gauges and
+at 6.
 
 The trip log sets the distance traveled beside each pair's turns, marks churned ground on a profile
 of the field, and shows the ruts and piles close up.

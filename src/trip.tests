@@ -1,4 +1,5 @@
 import random
+import ./controls { Throttle }
 import ./field { column_width }
 import ./helpers { sand_in }
 import ./pilots { careful_controls, drive, every_pair, hold, pair_choices }
@@ -58,6 +59,132 @@ test "wherever the rover digs in, rocking gets it out, by momentum or by shiftin
     expect rocks_free(trip, now => now.controls)
       or rocks_free(trip, now => careful_controls(now, pair_choices))
   }
+}
+
+// A rover that has been driven from `x` with `legs`, and then braked.
+fn trapped(fresh: Trip, x: Int, legs: [(Controls, Duration)]) -> Trip {
+  var trip = Trip { ..fresh, rover: Rover.new(x) }
+  for (controls, time) in legs { hold(edit trip, controls, time) }
+  hold(edit trip, Controls { throttle: 0 }, 2s)
+  trip
+}
+
+// An attempt to get 3 meters past a trap, within 90 seconds.
+data Escape { trip: Trip, clear: Int, deadline: Int }
+
+fn Escape.new(take trip: Trip) -> Escape {
+  (clear, deadline) = (min(trip.rover.x + 3 * meter, goal), trip.ticks + 90 * ticks_per_second)
+  Escape { trip, clear, deadline }
+}
+
+fn Escape.is_free(self) -> Bool { @trip.rover.x >= @clear }
+
+fn Escape.is_over(self) -> Bool {
+  @is_free() or @trip.ticks >= @deadline or @trip.outcome() is not none
+}
+
+// Goes forward until the rover stops. With no `throttle`, it minds the gauges and shifts the power.
+fn Escape.charge(edit self, throttle: Throttle?) {
+  var has_started = false, looks = 0
+  while not @is_over() and (@trip.rover.speed > 0 or (not has_started and looks < 15)) {
+    controls = throttle.map(notch => Controls { throttle: notch })
+    hold(edit @trip, controls else careful_controls(@trip, pair_choices), 200ms)
+    has_started = has_started or @trip.rover.speed > 0
+    looks += 1
+  }
+}
+
+// This is what README.md advises for a deep hole.
+fn rocks_free_by_the_book(take trip: Trip) -> Bool {
+  far_enough = trip.rover.x - meter
+  var escape = Escape.new(trip), is_careful = true
+  while not escape.is_over() {
+    hold(edit escape.trip, Controls { throttle: -7 }, 600ms)
+    while escape.trip.rover.speed < 0
+        and escape.trip.rover.x > far_enough
+        and not escape.is_over() {
+      hold(edit escape.trip, Controls { throttle: -7 }, 200ms)
+    }
+
+    escape.charge(if is_careful { none } else { 6 })
+    is_careful = not is_careful
+  }
+
+  escape.is_free()
+}
+
+// The deepest traps are on climbs of crust, such as on field 4 from 24 m and field 42 from 46 m.
+test "rocking by the book gets out of a trap that was dug for 20 seconds" {
+  fresh = Trip.new(u32(each(4, 42)))
+  for x in start..goal by meter {
+    expect rocks_free_by_the_book(trapped(fresh, x, [(Controls { throttle: 10 }, 20s)]))
+  }
+}
+
+test "a deep trap holds against any steady throttle, and against care without rocking" {
+  (seed, x) = each((u32(4), 24 * meter), (u32(42), 46 * meter))
+  var escape = Escape.new(trapped(Trip.new(seed), x, [(Controls { throttle: 10 }, 20s)]))
+  throttle = each(0..=10)
+  while not escape.is_over() {
+    escape.charge(if throttle == 0 { none } else { throttle })
+  }
+
+  expect not escape.is_free()
+}
+
+// Each `style` is one sequence of swings, with their own throttles and lengths.
+fn rocks_free_in_style(take trip: Trip, style: u32) -> Bool {
+  var escape = Escape.new(trip), rng = random.new(style)
+  while not escape.is_over() {
+    hold(edit escape.trip, Controls { throttle: -rng.between(4, 8) }, 200ms * rng.between(3, 20))
+    escape.charge(if rng.chance(0.6) { none } else { rng.between(5, 8) })
+  }
+
+  escape.is_free()
+}
+
+// No one way suits every trap, so this searches. Most need only the first style, and the worst of
+// 200,000 needed about a hundred.
+fn can_rock_free(trip: Trip) -> Bool {
+  for style in 0..500 {
+    if rocks_free_in_style(trip, u32(style)) { return true }
+  }
+
+  false
+}
+
+type Digging = flooring | backward | one_pair | frantic | aimless
+
+fn legs_of(digging: Digging, edit rng: random.Rng) -> List<(Controls, Duration)> {
+  (ahead, back) = (Controls { throttle: 10 }, Controls { throttle: -10 })
+  match digging {
+    :flooring => [(ahead, 1s * rng.between(4, 60))]
+    :backward => [(back, 30s)]
+    :one_pair => [(Controls { ..ahead, powered: pair_choices[rng.between(4, 6)] }, 30s)]
+    :frantic => List.filled_by(16, index => if index % 2 == 0 { (back, 1s) } else { (ahead, 4s) })
+    :aimless => List.filled_by(10, _ => {
+      powered = pair_choices[rng.below(pair_choices.size)]
+      (Controls { throttle: rng.between(-10, 10), powered }, 100ms * rng.between(1, 60))
+    })
+  }
+}
+
+test "however a trap was dug, and on any field, some way of rocking gets out" (seed: u32) {
+  var rng = random.new(seed)
+  fresh = Trip.new(seed)
+  for digging in Digging.all {
+    for _ in 0..4 {
+      x = rng.between(start, goal - meter)
+      expect can_rock_free(trapped(fresh, x, legs_of(digging, edit rng)))
+    }
+  }
+}
+
+// These were the hardest to leave, of every meter of 300 fields.
+test "some way of rocking gets out of the worst traps" {
+  (seed, from, time) = each((30, 24, 20s), (60, 38, 20s), (159, 53, 20s), (58, 50, 60s))
+  fresh = Trip.new(u32(seed))
+  expect can_rock_free(trapped(fresh, from * meter, [(Controls { throttle: 10 }, time)]))
 }
 
 test "a run that's over stays as it ended" {
