@@ -1,0 +1,60 @@
+import ./controls { Controls }
+import ./pilots { hold }
+
+// Only the front pair is on, and it has spun for long enough to churn the crust.
+fn spinning_front(throttle: Int) -> Trip {
+  var trip = Trip.new(7)
+  hold(edit trip, Controls { throttle, powered: [false, false, true] }, 1500ms)
+  trip
+}
+
+// The columns of cells that have any part in `color`.
+fn columns_with(frame: Frame, color: Rgb) -> List<Int> {
+  var columns = List<Int>()
+  for row in frame.runs() {
+    var column = 0
+    for run in row {
+      if run.style.color == color.color() or run.style.background == color.color() {
+        columns.push(column)
+      }
+
+      column += run.text.char_count()
+    }
+  }
+
+  columns.sorted()
+}
+
+test "each hub has its own pair's color" {
+  var trip = spinning_front(10), frame = Frame.new((80, 17))
+  trip.controls.toggle(:middle)
+  draw(edit frame, trip)
+
+  // The middle pair is a third of the way across, and the pairs are 12 cells apart.
+  for (color, column) in [(idle_color, 14), (driving_color, 26), (spinning_color, 38)] {
+    columns = columns_with(frame, color)
+    expect not columns.is_empty() and columns.all(each => (each - column).abs() <= 2)
+  }
+}
+
+test "the spray flies the way that the sand is thrown" {
+  way = each(-1, 1)
+  trip = spinning_front(10 * way)
+  var picture = Picture.new(40, 20), frame = Frame.new((40, 20))
+  camera = Camera { corner: Point { x: 0.0, y: 0.0 }, pixel: 0.1 }
+  draw_spray(edit picture, camera, trip, trip.rover.wheel(:front), Point { x: 2.0, y: 1.0 })
+  picture.show(edit frame)
+
+  columns = columns_with(frame, color_of(:drift))
+  expect not columns.is_empty() and columns.all(column => (column - 20) * way < 0)
+}
+
+test "the row below the scene marks the ground under each pair" {
+  var trip = Trip.new(7), frame = Frame.new((80, 17))
+  while trip.rover.x < 9_500_000 { hold(edit trip, Controls { throttle: 4 }, 20ms) }
+  hold(edit trip, Controls { throttle: 10, powered: [false, false, true] }, 1200ms)
+  draw(edit frame, trip)
+
+  marks = frame.text().lines()[16].char_list()
+  expect [marks[14], marks[26], marks[38]] == ['=', '·', 'x']
+}
