@@ -52,6 +52,49 @@ test "the keys set the throttle and switch the pairs" {
   expect game.app.trip.controls.is_braking()
 }
 
+table Press   | keys: Str {
+  right_arrow | "\x1b[C"
+  up_arrow    | "\x1b[A"
+  d           | "d"
+  left_arrow  | "\x1b[D"
+  down_arrow  | "\x1b[B"
+  a           | "a"
+  space       | " "
+  r           | "r"
+  one         | "1"
+  two         | "2"
+  three       | "3"
+  four        | "4"
+}
+
+// What README.md says that a key does.
+fn after_press(controls: Controls, press: Press) -> Controls {
+  (throttle, [rear, middle, front]) = (controls.throttle, controls.powered)
+  match press {
+    :right_arrow | :up_arrow | :d => Controls { ..controls, throttle: min(throttle + 1, 10) }
+    :left_arrow | :down_arrow | :a => Controls { ..controls, throttle: max(throttle - 1, -10) }
+    :space => Controls { ..controls, throttle: 0 }
+    :r => Controls { ..controls, throttle: -throttle }
+    :one => Controls { throttle, powered: [not rear, middle, front] }
+    :two => Controls { throttle, powered: [rear, not middle, front] }
+    :three => Controls { throttle, powered: [rear, middle, not front] }
+    :four => Controls { throttle, powered: [true, true, true] }
+  }
+}
+
+test "each driving key does just what README.md says" {
+  var game = Game.new((40, 14))
+  for throttle in [-10, 3, 10] {
+    for powered in [[true, false, false], [false, true, true]] {
+      for press in Press.all {
+        game.app.trip.controls = Controls { throttle, powered }
+        game.press(press.keys)
+        expect game.app.trip.controls == after_press(Controls { throttle, powered }, press)
+      }
+    }
+  }
+}
+
 test "the rover drives in real time" {
   var game = Game.new()
   game.press("ddddd")
@@ -93,6 +136,54 @@ test "the log pauses the run, which goes on with its ruts as they were" {
   expect game.screen().contains("Deepest rut")
   game.press("{right}l")
   expect game.app.screen is :driving and game.app.trip == paused
+}
+
+test "the help pauses the run, which goes on with its ruts and controls as they were" {
+  var game = Game.new((40, 14))
+  hold(edit game.app.trip, Controls { throttle: 10, powered: [true, false, true] }, 2s)
+  paused = game.app.trip
+  game.press(each("?", "p"))
+  game.wait(200ms)
+  game.press("d1")
+  expect game.app.screen is :briefing and paused.field.deepest_rut() is not none
+  game.press(each("\r", " ", "?", "p"))
+  expect game.app.screen is :driving and game.app.trip == paused
+}
+
+test "the log opens on the deepest rut, and the arrows look along from there" {
+  var game = Game.new()
+  hold(edit game.app.trip, Controls { throttle: 10, powered: [false, false, true] }, 2s)
+  gains = game.app.trip.field.columns.map(column => column.gain())
+  game.press("l")
+  :log(focus) = game.app.screen else panic("the log didn't open")
+  expect gains[focus] < 0 and gains[focus] == gains.min()
+
+  // The ridge is at column 1220, and each column is a tenth of a meter.
+  for (keys, moved) in [(right, 20), ("d", 40), (left, 20), ("a", 0)] {
+    game.press(keys)
+    tenths = 1220 - focus - moved
+    expect game.screen().contains("{tenths / 10}.{tenths % 10} m from the ridge")
+  }
+}
+
+test "after nightfall, no key but t or n starts the rover again" {
+  var game = Game.new((60, 14))
+  for _ in 0..2 {
+    hold(edit game.app.trip, Controls { throttle: 10 }, 4m)
+    ended = game.app.trip
+    game.wait(2s)
+    expect game.app.screen is :driving and game.screen().contains("Night fell")
+    game.wait(1200ms)
+    expect game.app.screen is :log(_)
+
+    for keys in Press.all.map(press => press.keys) + ["l", "?", "p", "\r"] {
+      game.press(keys)
+      game.wait(40ms)
+    }
+
+    expect game.app.trip == ended
+    game.press("t")
+  }
 }
 
 test "the end of a run opens the log, from which it can't be resumed" {
