@@ -145,6 +145,9 @@ pub fn Field.slope(self, x: Int) -> Int {
 fn Field.move_unit(edit self, from: Int, to: Int) {
   require from != to
 
+  // Sand that has just moved is loose, both where it was and where it lands.
+  claim (old @columns)[from].sand == 0 or not (@columns[from].is_packed or @columns[to].is_packed)
+
   if @columns[from].sand == 0 { return }
 
   source = @columns[from]

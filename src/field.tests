@@ -48,6 +48,15 @@ test "thin sand is dug down to the rock" {
   expect field.columns[50].ground() is :rock and sand_in(field).sum() == 300
 }
 
+test "a wheel scoops the sand beside a rock that it's pressing on" {
+  var field = Field.new(List.filled_by(100, index => {
+    if index == 51 { Column.new(8, 0, :rock) } else { Column.new(-200, 200, :sand) }
+  }))
+
+  field.scoop(50, :forward)
+  expect field.columns[50].gain() == -1 and field.columns[45].gain() == 1
+}
+
 test "rolling packs churned sand, and spinning loosens it again" {
   var field = after_scoops(60, :forward)
   expect field.columns[50].ground() is :churned

@@ -34,8 +34,12 @@ claim every load: Load, ground: Ground {
 }
 
 test grip {
-  1000, :rock  => 900
-  1000, :drift => 280
-  500, :drift  => 140
-  0, :rock     => 0
+  1000, :rock    => 900
+  1000, :crust   => 720
+  1000, :packed  => 500
+  1000, :sand    => 440
+  1000, :drift   => 280
+  1000, :churned => 260
+  500, :drift    => 140
+  0, :rock       => 0
 }

@@ -113,3 +113,12 @@ test "a pair that stops spinning doesn't both push and brake in that tick" {
   braked.hold(0, 20ms)
   expect not bench.rover.is_spinning() and bench.rover.speed <= braked.rover.speed < 0
 }
+
+test "digging at either end of the field stays inside it, and keeps the sand" {
+  (x, throttle) = each((4 * meter, -10), (26 * meter, 10))
+  var bench = Bench { rover: Rover.new(x), field: flat(:drift) }
+  bench.hold(throttle, 30s)
+  bench.hold(-throttle, 30s)
+  expect bench.field.deepest_rut() is not none and 4 * meter <= bench.rover.x <= 26 * meter
+  expect sand_in(bench.field).sum() == sand_in(flat(:drift)).sum()
+}
