@@ -52,3 +52,10 @@ test "the advice gets a stalled rover going again" {
 test "every message fits on a narrow terminal" (advice: Advice) {
   expect advice.message().char_count() < 80
 }
+
+test "advice about a pair names that pair's own key" {
+  (pair, name, key) =
+    each((Pair.rear, "rear", 1), (Pair.middle, "middle", 2), (Pair.front, "front", 3))
+  message = each(Advice.shift_from(pair), Advice.shift_to(pair)).message()
+  expect message.starts_with("The {name} wheels") and message.contains("Press {key} ")
+}

@@ -102,3 +102,10 @@ test "the header tracks the daylight and the way to the ridge" {
   expect rows_of(trip)[0]
     == " 15:00 ━━━━━━━━━────────── dark at 18:00   96 m ━━━──────────────── to the ridge"
 }
+
+test "the speed has no sign in reverse" {
+  var trip = Trip.new(7)
+  hold(edit trip, Controls { throttle: -5 }, 1s)
+  speed = (F64(-trip.rover.speed) / 1e6).to_fixed(2)
+  expect trip.rover.speed < 0 and rows_of(trip)[4].ends_with(" {speed} m/s")
+}

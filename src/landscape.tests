@@ -25,3 +25,12 @@ test "every kind of ground has its own color and mark" {
   expect Set.of(Ground.all.map(ground => color_of(ground))).size == Ground.all.size
   expect Set.of(Ground.all.map(ground => "{mark_of(ground)}")).size == Ground.all.size
 }
+
+test "a rut has the color of churned sand, and of packed sand once it's rolled" {
+  var field = flat(:drift)
+  expect color_below(field.columns[50], 0.1) == color_of(:drift)
+  for _ in 0..30 { field.scoop(50, :forward) }
+  expect color_below(field.columns[50], 0.1) == color_of(:churned)
+  field.pack(50)
+  expect color_below(field.columns[50], 0.1) == color_of(:packed)
+}

@@ -37,6 +37,17 @@ test "each hub has its own pair's color" {
   }
 }
 
+test "only the pair that digs sinks and throws a spray" {
+  var trip = Trip.new(7), frame = Frame.new((80, 17))
+  hold(edit trip, Controls { throttle: 10, powered: [false, false, true] }, 10s)
+  [rear, middle, front] = hubs_of(trip)
+  expect front.y < middle.y - 0.05 and front.y < rear.y - 0.05
+
+  draw(edit frame, trip)
+  spray = columns_with(frame, color_of(:drift))
+  expect not spray.is_empty() and spray.all(column => 26 < column < 38)
+}
+
 test "the spray flies the way that the sand is thrown" {
   way = each(-1, 1)
   trip = spinning_front(10 * way)

@@ -1,7 +1,7 @@
 import ./controls { Controls }
 import ./dunes { start }
 import ./helpers { flat }
-import ./pilots { hold }
+import ./pilots { careful_controls, drive, hold, pair_choices }
 
 fn log_of(trip: Trip) -> Text {
   var session = ui.Session.new((80, 23))
@@ -134,6 +134,39 @@ test "the route marks just the churned columns, the rover and the close-up" {
   rows = frame.runs().map(row => row.map(run => run.text).join(""))
   expect rows[3] == marks.join("").trim_end() and rows[3].count("x") >= 20
   expect rows[0].char_list()[20] == 'v'
+}
+
+test "a narrow route marks a cell if any of its columns is churned" {
+  trip = after_mixed_drive()
+  width = each(40, 80, 200)
+  var frame = Frame.new((width, 4))
+  draw_route(edit frame, trip, 0)
+
+  marks = frame.text().lines()[3].pad_end(width).char_list()
+  size = trip.field.columns.size
+  for x, mark in marks {
+    columns = trip.field.columns[x * size / width..(x + 1) * size / width]
+    expect mark == 'R' or (mark == 'x') == columns.any(column => column.is_churned())
+  }
+}
+
+test "the summary counts ground that has been leveled again as churned" {
+  var field = flat(:sand)
+  for _ in 0..6 { field.scoop(50, :forward) }
+  for _ in 0..6 { field.scoop(45, :backward) }
+  expect field.columns[45].gain() == 0 and field.columns[45].is_churned()
+  expect ground_summary(field)
+    == "Deepest rut 5 mm, 0.2 m churned. Sand units: 2 dug out, 2 piled up."
+}
+
+test "the headline says how the run ended" {
+  var parked = Trip.new(1)
+  hold(edit parked, Controls {}, 4m)
+  expect headline(parked) == "Night fell with 116.0 m to go."
+
+  won = drive(1, now => careful_controls(now, pair_choices))
+  expect headline(won) == "You reached the sunny ridge at {won.clock()}!"
+  expect won.rover.x > goal and won.distance_left() == 0
 }
 
 test "the close-up shows a rut below the old surface, and its pile above it" {
