@@ -103,6 +103,20 @@ test "the header tracks the daylight and the way to the ridge" {
     == " 15:00 ━━━━━━━━━────────── dark at 18:00   96 m ━━━──────────────── to the ridge"
 }
 
+test "each panel's state has its own color" {
+  var trip = Trip.new(7), frame = Frame.new((30, 3))
+  hold(edit trip, Controls { throttle: 10, powered: [false, false, true] }, 200ms)
+  trip.controls.toggle(:middle)
+  (pair, state, color) = each(
+    (Pair.rear, "off", idle_color),
+    (Pair.middle, "on ", driving_color),
+    (Pair.front, "SPIN", spinning_color),
+  )
+  draw_pair(edit frame, trip, pair, 0, 23)
+  expect frame.runs()[0]
+    .any(run => run.text.starts_with(state) and run.style.color == color.color())
+}
+
 test "the speed has no sign in reverse" {
   var trip = Trip.new(7)
   hold(edit trip, Controls { throttle: -5 }, 1s)
