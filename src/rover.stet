@@ -121,6 +121,11 @@ pub fn Rover.step(edit self, edit field: Field, controls: Controls) {
     }
   }
 
+  // If it's already spinning, it can only spin down.
+  claim every index in 0..3 {
+    controls.powered[index] or @wheels[index].slip.abs() <= (old @wheels)[index].slip.abs()
+  }
+
   // The body's speed changes by just what the pairs, the slopes and friction give it, and it moves
   // at that speed. Only an end of the field stops it otherwise.
   claim {
@@ -175,6 +180,11 @@ fn Rover.drive(edit self, pair: Pair, contact: Contact, controls: Controls) -> F
   claim result.push == (old self).traction(pair, contact, controls) + gravity(contact)
   claim result.friction == (old self).braking(pair, contact, controls) + rolling(contact)
 
+  // Even a spinning pair, whose push doesn't show it, gets just its own motor's pull.
+  claim before Wheel.drive(_, given, _, _) {
+    given == controls.faded_share(pair, old @speed + (old @wheels)[Int(pair)].slip)
+  }
+
   // Driving, spinning and braking together never take more than the pair's grip.
   claim (result.push - gravity(contact)).abs() + (result.friction - rolling(contact))
     <= grip(contact.load, contact.ground)
@@ -200,6 +210,8 @@ fn Rover.push_body(edit self, contacts: [Contact; 3], controls: Controls) {
   push = rear.push + middle.push + front.push
   plowed = drag * (@speed / millimeter).pow(2) / (meter / millimeter).pow(2)
   friction = plowed + rear.friction + middle.friction + front.friction
+
+  // Each of these matches one part of `next_speed`.
   prove plowed == plowing(@speed)
   prove speed_change(push, mass) == speed_from(push)
   prove speed_change(friction, mass) == speed_from(friction)
