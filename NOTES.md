@@ -4,6 +4,8 @@
 - The spec doesn't say whether thrown sand may land in an older rut. Here it may: "ruts remain" is
   taken to mean that nothing but a spinning wheel reshapes the ground, and that churned ground never
   looks untouched again.
+- Must one way of rocking get out of every trap? Here it needn't: rule 7 is taken to mean that some
+  way does. The screen advises a throttle near 5, which isn't enough for the deepest holes on a climb.
 
 ## Rules that must always hold
 1. Sand moves in whole units, and none is ever created or destroyed.
@@ -18,11 +20,14 @@
 ## Other rules
 - The ridge is 116 m from the start, and is the highest ground. Reaching it on the last tick counts.
 - The clock stops during the briefing and the trip log, and slows with a terminal that can't keep up.
-- The brakes work on every pair that isn't spinning, whether it's on or off. With every pair off and
-  the throttle open, the rover coasts.
+- The brakes work on every pair that isn't spinning, whether it's on or off, from the tick after it
+  stops spinning. With every pair off and the throttle open, the rover coasts.
 - The lander stops the rover 2 m behind the start.
 - Crust that's dug into becomes churned sand. Thin sand can be dug down to rock, which can't be dug.
 - A wheel can't throw sand onto a pile that's 18 cm above it, so a hole stops getting deeper.
 - Steep banks slide only beside a wheel that's digging. There's no wind.
-- The distance traveled is horizontal, and includes backing up.
+- The distance traveled is horizontal, and includes backing up. The log rounds distances up to a
+  tenth of a meter.
+- A pair that spins against the rover's motion can turn less than the distance traveled. "Spun away"
+  is what's left over in all, and is never below 0%.
 - Trying again starts on untouched sand. Nothing is saved.

@@ -39,28 +39,49 @@ of the field, and shows the ruts and piles close up.
 ## What's proved
 
 These hold for every tick of the simulation that finishes. That a tick never panics is only tested.
+The numbers are those of the rules in NOTES.md.
 
-- Sand is counted in whole units, and its total never changes.
-- Sand moves only within about a meter of a spinning pair. With none spinning, every rut stays just as
-  it is, in either direction. A column's count of the sand that has come and gone, which is what
-  marks it as churned, never goes down.
-- The loads on the pairs add up to the rover's weight. More load never gives less grip, and no ground
-  grips better than rock or worse than churned sand.
-- A pair never drives harder than its grip. One that's holding starts to spin exactly when its motor
-  pulls harder than the grip from its own load and the ground under it.
-- A pair that's off has no pull and never starts to spin. The pairs that are on get all the power.
-- The odometer is exact, and a pair that isn't spinning turns by just the distance traveled.
-- A run is won exactly when the rover reaches the ridge. Each tick uses up daylight, and after the
-  ridge or nightfall a tick changes nothing.
+1. Sand is counted in whole units, and its total never changes.
+2. Sand moves only in columns whose middles are within 1.05 m of a spinning pair. Everywhere else, a
+   column keeps its depth and its kind of ground, except that a pair that rolls over churned sand may
+   pack it. A rut or a pile of 3 cm counts as churned, and ground that has been churned always shows
+   as churned sand, packed sand or bare rock. A pair scoops from within 20 cm of the column that
+   it's on, and the sand lands half a meter from that column, on the side away from its spin. That
+   it scoops at all, how fast, and how banks then slide are only tested.
+3. A pair's grip is worked out from its own load and the ground under it. The loads add up to the
+   rover's weight, more load never gives less grip, and no ground grips better than rock or worse than
+   churned sand. Driving, spinning and braking together never take more than a pair's grip. One that's
+   holding starts to spin exactly when its motor pulls harder than that. The body's speed changes by
+   just those forces, the slope, rolling resistance and plowing, and it moves at that speed unless an
+   end of the field stops it. How the load is shared out, the slope that a pair feels, and each
+   ground's figures are only tested.
+4. A pair that's off has no pull, never starts to spin, and can only spin down. The pairs that are on
+   share all the power equally. A tick uses the controls as they were set, and doesn't change them.
+5. A run is won exactly when the rover reaches the ridge, 116 m from the start. Each tick uses up
+   daylight, and after the ridge or four minutes of ticks, a tick changes nothing.
+6. The odometer starts at zero and is exact, backing up included. In each tick, a pair turns by the
+   rover's movement plus its own slip, so the two differ by no more than it slipped. How fast a pair
+   spins up, and what the trip log prints, are only tested.
+
+The proofs stop at the simulation. No claim covers the keys, the screen or the layout of a field.
 
 ## What's only tested
 
-- How a slope shares out the load, the rover's motion and brakes, where scooped sand lands, and how
-  far a spinning pair turns.
-- Fairness. On generated fields, a careful driver and one who follows the advice both arrive, and
-  flooring it doesn't. On three fields, no steady throttle gets across, and rocking escapes a trap
-  dug at any meter of the way.
-- The keys and everything on the screen, including the trip log's figures.
+- The trip log. Its distances, turns and percentages are compared with a separate tally of generated
+  drives. Its bars, marks, summary and close-up are tested on examples.
+- The dashboard. Each pair's panel is compared with that pair's state after generated drives. The
+  header, the advice and the scene are tested on examples.
+- Each key, and that a pause or the end of the run leaves the run as it was.
+- Fairness (rule 7). On generated fields, a careful driver and one who follows the advice both arrive,
+  and flooring it doesn't. On three fields, no steady throttle gets across.
+- Rocking (rule 7), where getting out means getting 3 m further on.
+  - On three fields, rocking near half throttle gets out of a trap dug for 4 seconds from any meter of
+    the way.
+  - On two fields, the advice above for a deep hole gets out within 90 seconds, after 20 seconds at
+    full throttle from any meter of the way. On other fields it sometimes doesn't.
+  - On generated fields, traps are dug for up to a minute, forward, backward, by one pair and by
+    thrashing. A search finds some way of rocking that gets out of each within 90 seconds. That shows
+    that there's a way out, and not that a player will find it before dark.
 
 ## Where things are
 
