@@ -1,4 +1,5 @@
 import random
+import ./advice { advise }
 import ./controls { Throttle }
 import ./field { column_width }
 import ./helpers { sand_in }
@@ -92,6 +93,52 @@ fn Escape.charge(edit self, throttle: Throttle?) {
     has_started = has_started or @trip.rover.speed > 0
     looks += 1
   }
+}
+
+// Reads the "Dug in!" line, and does just what it says: presses 4 if it's told to, and rocks at the
+// throttle that it's given.
+fn rocks_free_as_told(take trip: Trip) -> Bool {
+  line = advise(trip)?.message() else panic("there's no advice")
+  setting = line.cut_text("throttle").1 else panic("{line} doesn't mention the throttle")
+  numbers = setting.words().filter_map(word => word.trim_chars(",").to_int())
+  throttle = numbers.first() else panic("{line} gives no number for the throttle")
+  powered = if line.contains("Press 4") { every_pair } else { trip.controls.powered }
+
+  var escape = Escape.new(trip), swings = 0
+  while not escape.is_over() {
+    hold(edit escape.trip, Controls { throttle: -throttle, powered }, 1s + 500ms * (swings % 3))
+    hold(edit escape.trip, Controls { throttle, powered }, 1s)
+    while escape.trip.rover.speed > 0 and not escape.is_over() {
+      hold(edit escape.trip, Controls { throttle, powered }, 200ms)
+    }
+
+    swings += 1
+  }
+
+  escape.is_free()
+}
+
+fn is_told_to_rock(trip: Trip) -> Bool {
+  advise(trip) is some(tip) and tip.message().starts_with("Dug in!")
+}
+
+// Floors it from where the rover is, until the screen says that it's dug in.
+fn dig_in(edit trip: Trip, powered: [Bool; 3]) {
+  while not is_told_to_rock(trip) and trip.outcome() is none {
+    hold(edit trip, Controls { throttle: 10, powered }, 1s)
+  }
+}
+
+test "the advice on the screen frees a rover that dug in with a pair switched off" {
+  var trip = Trip.new(42)
+  dig_in(edit trip, [true, true, false])
+  expect rocks_free_as_told(trip)
+}
+
+test "the advice on the screen frees a rover that has only just dug in" {
+  var trip = Trip.new(42)
+  dig_in(edit trip, every_pair)
+  expect rocks_free_as_told(trip)
 }
 
 // This is what README.md advises for a deep hole.
