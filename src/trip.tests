@@ -141,6 +141,23 @@ test "the advice on the screen frees a rover that has only just dug in" {
   expect rocks_free_as_told(trip)
 }
 
+// No one way of rocking suits every hole, and README.md has another for the rest.
+test "doing what the screen says gets out of most traps, whichever pairs dug them" {
+  (powered, (time, percent)) = (each(pair_choices), each((4s, 95), (20s, 85)))
+  var traps = List<Trip>()
+  for seed in 1..=4 {
+    fresh = Trip.new(u32(seed))
+    for x in start..goal by 2 * meter {
+      var trip = Trip { ..fresh, rover: Rover.new(x) }
+      hold(edit trip, Controls { throttle: 10, powered }, time)
+      if is_told_to_rock(trip) { traps.push(trip) }
+    }
+  }
+
+  freed = traps.count(trip => rocks_free_as_told(copy trip))
+  expect traps.size >= 30 and freed * 100 >= traps.size * percent
+}
+
 // This is what README.md advises for a deep hole.
 fn rocks_free_by_the_book(take trip: Trip) -> Bool {
   far_enough = trip.rover.x - meter
