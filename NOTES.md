@@ -5,7 +5,7 @@
   taken to mean that nothing but a spinning wheel reshapes the ground, and that churned ground never
   looks untouched again.
 - Must one way of rocking get out of every trap? Here it needn't: rule 7 is taken to mean that some
-  way does. The screen advises a throttle near 5, which isn't enough for the deepest holes on a climb.
+  way does. The screen advises every pair on and a throttle of 6, which isn't enough for every hole.
 
 ## Rules that must always hold
 1. Sand moves in whole units, and none is ever created or destroyed.

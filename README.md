@@ -28,10 +28,10 @@ are newtons. Ease off when it turns yellow. The pairs that are on share the powe
 one is in a pocket of pale drift, switch it off and the others can pull harder. A climb takes weight,
 and so grip, off the front pair.
 
-If you're dug in, set the throttle near 5 and press r to back up, and r again to charge. Rolling
-packs churned sand, and spinning loosens it again. A deep hole on a climb takes more, and up to a
-minute or two: back up at 7, for as much as a meter, and then charge, by turns within the gauges and
-at 6.
+If you're dug in, press 4 to switch every pair on, and set the throttle to 6. Press r to back up, and
+r again to charge. Rolling packs churned sand, and spinning loosens it again. Some holes take more,
+and up to a minute or two: back up at 7, for as much as a meter, and then charge, by turns within the
+gauges and at 6.
 
 The trip log sets the distance traveled beside each pair's turns, marks churned ground on a profile
 of the field, and shows the ruts and piles close up.
@@ -75,9 +75,11 @@ The proofs stop at the simulation. No claim covers the keys, the screen or the l
 - Fairness (rule 7). On generated fields, a careful driver and one who follows the advice both arrive,
   and flooring it doesn't. On three fields, no steady throttle gets across.
 - Rocking (rule 7), where getting out means getting 3 m further on.
+  - On four fields, doing just what the "Dug in!" line says gets out within 90 seconds, from at least
+    95% of the traps that were dug for 4 seconds and 85% of those dug for 20, whichever pairs dug them.
   - On three fields, rocking near half throttle gets out of a trap dug for 4 seconds from any meter of
     the way.
-  - On two fields, the advice above for a deep hole gets out within 90 seconds, after 20 seconds at
+  - On two fields, the advice above for the harder holes gets out within 90 seconds, after 20 seconds at
     full throttle from any meter of the way. On other fields it sometimes doesn't.
   - On generated fields, traps are dug for up to a minute, forward, backward, by one pair and by
     thrashing. A search finds some way of rocking that gets out of each within 90 seconds. That shows

@@ -8,8 +8,12 @@ import ./units { millimeter }
 // A rover that's slower than this is getting nowhere.
 const crawl = 100 * millimeter
 
+// With every pair on, this is about as hard as they can pull on packed sand without spinning.
+pub const rocking_throttle = 6
+
 pub type Advice =
   | dug_in
+  | dug_in_with_pairs_off
   | ease_off
   | shift_from(Pair)
   | no_power
@@ -37,7 +41,9 @@ pub fn advise(trip: Trip) -> Advice? {
 
   spinning = powered.filter(pair => rover.wheel(pair).is_spinning())
   is_crawling = rover.speed.abs() < crawl
-  if is_crawling and spinning.any(pair => contacts[Int(pair)].ground is :churned) { return :dug_in }
+  if is_crawling and spinning.any(pair => contacts[Int(pair)].ground is :churned) {
+    return if powered.size == 3 { :dug_in } else { :dug_in_with_pairs_off }
+  }
 
   weak_pair =
     Pair.all.find_where(pair => is_holding_back(contacts, pair)).map(index => Pair.all[index])
@@ -56,7 +62,9 @@ pub fn advise(trip: Trip) -> Advice? {
 
 pub fn Advice.message(self) -> Text {
   match self {
-    :dug_in => "Dug in! Set the throttle near 5, then rock: press r to back up, r to charge."
+    :dug_in =>
+      "Dug in! Set the throttle to {rocking_throttle}, then rock: press r to back up, r to charge."
+    :dug_in_with_pairs_off => "Dug in! Press 4, set the throttle to {rocking_throttle}, and rock: r to back up, r to charge."
     :ease_off => "The wheels are spinning. Ease off!"
     :shift_from(pair) =>
       "The {pair.name} wheels have little grip. Press {key_for(pair)} to shift their power."
@@ -68,4 +76,6 @@ pub fn Advice.message(self) -> Text {
   }
 }
 
-pub fn Advice.is_urgent(self) -> Bool { self is :dug_in | :ease_off | :shift_from(_) }
+pub fn Advice.is_urgent(self) -> Bool {
+  self is :dug_in | :dug_in_with_pairs_off | :ease_off | :shift_from(_)
+}

@@ -1,17 +1,18 @@
 // The opening screen, which is also the help.
 import extra/term_ui as ui
 import extra/tui { Run, Style }
+import ./advice { rocking_throttle }
 import ./dashboard { bold, dim, plain }
 import ./ground { Ground }
 import ./landscape { color_of, mark_of }
 
-const story = [
+const story: List<Text> = [
   "Cross the dunes to the sunny ridge before night falls. You have four minutes.",
   "",
   "A pair of wheels that pulls harder than it grips will spin, and dig itself in.",
   "Ease off when a gauge turns yellow. If one pair is on soft ground, switch it",
-  "off, and the others get its power. If you're stuck, rock back and forth at",
-  "about half throttle, which packs the sand.",
+  "off, and the others get its power. If you're stuck, switch every pair on, and",
+  "rock back and forth with the throttle at {rocking_throttle}, which packs the sand.",
 ]
 
 const keys = [
