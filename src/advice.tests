@@ -49,6 +49,11 @@ test "the advice gets a stalled rover going again" {
   expect drive(seed, now => obedient_controls(now)).outcome() == :arrived
 }
 
+// On the ridge, two pairs within their gauges only just match the slope, at 4 mm a second.
+test "the advice gets a creeping rover going again" {
+  expect drive(8675, now => obedient_controls(now)).outcome() == :arrived
+}
+
 test "every message fits on a narrow terminal" (advice: Advice) {
   expect advice.message().char_count() < 80
 }
