@@ -251,6 +251,26 @@ test "some way of rocking gets out of the worst traps" {
   expect can_rock_free(trapped(fresh, from * meter, [(Controls { throttle: 10 }, time)]))
 }
 
+test "a rover that's getting nowhere is never left without advice" (seed: u32) {
+  var rng = random.new(seed)
+  fresh = Trip.new(seed)
+  for x in start..goal by meter {
+    var trip = Trip { ..fresh, rover: Rover.new(x) }
+    powered = pair_choices[rng.below(pair_choices.size)]
+    controls = Controls { throttle: rng.between(-5, 5), powered }
+    for _ in 0..4 {
+      var was_advised = false
+      before = trip.rover.traveled
+      for _ in 0..10 {
+        hold(edit trip, controls, 200ms)
+        was_advised = was_advised or advise(trip) is not none
+      }
+
+      expect was_advised or trip.rover.traveled - before > meter / 20 or trip.outcome() is not none
+    }
+  }
+}
+
 test "a run that's over stays as it ended" {
   var trip = drive(1, now => careful_controls(now, pair_choices))
   ended = (trip.rover, trip.ticks, sand_in(trip.field))
