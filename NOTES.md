@@ -22,6 +22,8 @@
 - The clock stops during the briefing and the trip log, and slows with a terminal that can't keep up.
 - The brakes work on every pair that isn't spinning, whether it's on or off, from the tick after it
   stops spinning. With every pair off and the throttle open, the rover coasts.
+- The screen says "Stalled" when the rover is under 0.1 m/s and, left alone, won't be going the
+  throttle's way that fast a second later. Any other advice comes first.
 - The lander stops the rover 2 m behind the start.
 - Crust that's dug into becomes churned sand. Thin sand can be dug down to rock, which can't be dug.
 - A wheel can't throw sand onto a pile that's 18 cm above it, so a hole stops getting deeper.

@@ -70,7 +70,8 @@ The proofs stop at the simulation. No claim covers the keys, the screen or the l
 - The trip log. Its distances, turns and percentages are compared with a separate tally of generated
   drives. Its bars, marks, summary and close-up are tested on examples.
 - The dashboard. Each pair's panel is compared with that pair's state after generated drives. The
-  header, the advice and the scene are tested on examples.
+  header, the advice and the scene are tested on examples. On generated fields, a rover that's getting
+  nowhere always gets some advice.
 - Each key, and that a pause or the end of the run leaves the run as it was.
 - Fairness (rule 7). On generated fields, a careful driver and one who follows the advice both arrive,
   and flooring it doesn't. On three fields, no steady throttle gets across.

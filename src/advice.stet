@@ -3,7 +3,7 @@ import ./field { column_width }
 import ./rover { Contact, end_margin }
 import ./suspension { Pair }
 import ./trip { Trip }
-import ./units { millimeter }
+import ./units { millimeter, ticks_per_second }
 
 // A rover that's slower than this is getting nowhere.
 const crawl = 100 * millimeter
@@ -32,6 +32,13 @@ fn is_holding_back(contacts: [Contact; 3], pair: Pair) -> Bool {
   )
 }
 
+// Whether the rover will be past a crawl in a second, if the controls are left alone.
+fn is_pulling_away(trip: Trip) -> Bool {
+  var rover = copy trip.rover, field = copy trip.field
+  for _ in 0..ticks_per_second { rover.step(edit field, trip.controls) }
+  rover.speed * trip.controls.throttle.sign() >= crawl
+}
+
 pub fn advise(trip: Trip) -> Advice? {
   (rover, controls) = (trip.rover, trip.controls)
   contacts = rover.contacts(trip.field)
@@ -56,7 +63,7 @@ pub fn advise(trip: Trip) -> Advice? {
     if not controls.is_powered(pair) and weak_pair != pair { return :shift_to(pair) }
   }
 
-  if rover.speed != 0 { return none }
+  if not is_crawling or is_pulling_away(trip) { return none }
   if controls.throttle < 0 and rover.x < end_margin + column_width { :at_lander } else { :stalled }
 }
 

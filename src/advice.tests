@@ -19,6 +19,15 @@ test first_advice {
   Controls { throttle: 10 }                              => :ease_off
 }
 
+test "a rover that's pulling away isn't told that it has stalled" {
+  var trip = Trip.new(1)
+  trip.controls.throttle = each(-1, 1, 5)
+  for _ in 0..50 {
+    expect advise(trip) is none
+    trip.step()
+  }
+}
+
 test "a rover in a trap is told to rock" {
   var trip = Trip.new(1)
   hold(edit trip, Controls { throttle: 10 }, 30s)
