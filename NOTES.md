@@ -3,9 +3,11 @@
 ## Open questions
 - The spec doesn't say whether thrown sand may land in an older rut. Here it may: "ruts remain" is
   taken to mean that nothing but a spinning wheel reshapes the ground, and that churned ground never
-  looks untouched again.
+  looks untouched again. So rocking with the wheels spinning can fill a rut of 10 cm right up.
 - Must one way of rocking get out of every trap? Here it needn't: rule 7 is taken to mean that some
   way does. The screen advises every pair on and a throttle of 6, which isn't enough for every hole.
+- Should every field need more than a steady throttle? Here it needn't: on about one field in a
+  hundred, such as 1055, setting it to 5 and touching nothing else wins.
 
 ## Rules that must always hold
 1. Sand moves in whole units, and none is ever created or destroyed.
@@ -27,6 +29,7 @@
 - The lander stops the rover 2 m behind the start.
 - Crust that's dug into becomes churned sand. Thin sand can be dug down to rock, which can't be dug.
 - A wheel can't throw sand onto a pile that's 18 cm above it, so a hole stops getting deeper.
+  Spinning each way by turns digs further, to half a meter or so.
 - Steep banks slide only beside a wheel that's digging. There's no wind.
 - The distance traveled is horizontal, and includes backing up. The log rounds distances up to a
   tenth of a meter.

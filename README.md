@@ -46,15 +46,16 @@ The numbers are those of the rules in NOTES.md.
    column keeps its depth and its kind of ground, except that a pair that rolls over churned sand may
    pack it. A rut or a pile of 3 cm counts as churned, and ground that has been churned always shows
    as churned sand, packed sand or bare rock. A pair scoops from within 20 cm of the column that
-   it's on, and the sand lands half a meter from that column, on the side away from its spin. That
-   it scoops at all, how fast, and how banks then slide are only tested.
+   it's on, and the sand lands half a meter from that column, on the side away from its spin. So a
+   spinning pair can fill in an older rut, which then shows only as churned ground. That a pair
+   scoops at all, how fast, and how banks then slide are only tested.
 3. A pair's grip is worked out from its own load and the ground under it. The loads add up to the
    rover's weight, more load never gives less grip, and no ground grips better than rock or worse than
    churned sand. Driving, spinning and braking together never take more than a pair's grip. One that's
    holding starts to spin exactly when its motor pulls harder than that. The body's speed changes by
    just those forces, the slope, rolling resistance and plowing, and it moves at that speed unless an
-   end of the field stops it. How the load is shared out, the slope that a pair feels, and each
-   ground's figures are only tested.
+   end of the field stops it. How the load is shared out, the slope that a pair feels, and how much
+   grip and resistance each kind of ground gives are only tested.
 4. A pair that's off has no pull, never starts to spin, and can only spin down. The pairs that are on
    share all the power equally. A tick uses the controls as they were set, and doesn't change them.
 5. A run is won exactly when the rover reaches the ridge, 116 m from the start. Each tick uses up
@@ -74,7 +75,8 @@ The proofs stop at the simulation. No claim covers the keys, the screen or the l
   nowhere always gets some advice.
 - Each key, and that a pause or the end of the run leaves the run as it was.
 - Fairness (rule 7). On generated fields, a careful driver and one who follows the advice both arrive,
-  and flooring it doesn't. On three fields, no steady throttle gets across.
+  and flooring it doesn't. On three fields, no steady throttle gets across, though on about one
+  field in a hundred, a steady 5 does.
 - Rocking (rule 7), where getting out means getting 3 m further on.
   - On four fields, doing just what the "Dug in!" line says gets out within 90 seconds, from at least
     95% of the traps that were dug for 4 seconds and 85% of those dug for 20, whichever pairs dug them.
