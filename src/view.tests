@@ -9,8 +9,8 @@ const left = "\x1b[D"
 type Game { app: App, session: ui.Session }
 
 // A game that has got past the briefing.
-fn Game.new(size: (Int, Int) = (80, 24)) -> Game {
-  var game = Game { app: App.new(7), session: ui.Session.new(size) }
+fn Game.new(size: (Int, Int) = (80, 24), seed: u32 = 7) -> Game {
+  var game = Game { app: App.new(seed), session: ui.Session.new(size) }
   game.press("\r")
   game
 }
@@ -124,6 +124,33 @@ test "the gauges of a rover that's dug in show far too much pull" {
   var game = Game.new()
   hold(edit game.app.trip, Controls { throttle: 10 }, 30s)
   expect game.screen().count("█!!!!!!!!") == 3
+}
+
+// The line of advice, which is just above the list of keys.
+fn Game.line(edit self) -> Text {
+  screen = @screen()
+  rows = screen.lines()
+  "{rows[rows.size - 2].trim()}"
+}
+
+// Field 42, after 20 seconds at full throttle.
+fn Game.in_a_hole() -> Game {
+  var game = Game.new(seed: 42)
+  hold(edit game.app.trip, Controls { throttle: 10 }, 20s)
+  expect game.line().starts_with("Dug in!")
+  game
+}
+
+test "while I rock in a hole, the line is only about getting out" {
+  var game = Game.in_a_hole()
+  game.press(left.repeat(4))
+  for _ in 0..8 {
+    game.press("r")
+    for _ in 0..8 {
+      game.wait(200ms)
+      expect game.line().starts_with("Dug in!")
+    }
+  }
 }
 
 test "the log pauses the run, which goes on with its ruts as they were" {
