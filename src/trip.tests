@@ -4,6 +4,7 @@ import ./controls { Throttle }
 import ./field { column_width }
 import ./helpers { sand_in }
 import ./pilots { careful_controls, drive, every_pair, hold, pair_choices }
+import ./suspension { Pair, per_pair }
 import ./units { meter }
 
 test "a careful driver reaches the ridge with an hour to spare" (seed: u32) {
@@ -249,6 +250,38 @@ test "some way of rocking gets out of the worst traps" {
   (seed, from, time) = each((30, 24, 20s), (60, 38, 20s), (159, 53, 20s), (58, 50, 60s))
   fresh = Trip.new(u32(seed))
   expect can_rock_free(trapped(fresh, from * meter, [(Controls { throttle: 10 }, time)]))
+}
+
+// Whether the rover is under 0.1 m/s, with a pair that's driven spinning in churned sand.
+fn is_digging(trip: Trip) -> Bool {
+  trip.controls.throttle != 0 and trip.rover.speed.abs() < meter / 10 and Pair.all.any(pair => {
+    trip.controls.is_powered(pair)
+      and trip.rover.wheel(pair).is_spinning()
+      and trip.field.ground_at(trip.rover.x + pair.offset) is :churned
+  })
+}
+
+test "whatever I do, the line is about getting out for just as long as I'm in a hole" (seed: u32) {
+  var rng = random.new(seed), spot: Int? = none
+  var trip = Trip { ..Trip.new(seed), rover: Rover.new(rng.between(start, goal - 10 * meter)) }
+  while trip.outcome() is none {
+    trip.controls = Controls { throttle: rng.between(-10, 10) }
+    if rng.chance(0.3) { trip.controls.powered = per_pair(_ => rng.chance(0.5)) }
+    for _ in 0..rng.between(1, 8 * ticks_per_second) {
+      trip.step()
+      if trip.outcome() is not none { break }
+      if spot is some(x) and not (x - 8 * meter < trip.rover.x < x + 3 * meter) { spot = none }
+      if spot is none and is_digging(trip) { spot = trip.rover.x }
+
+      if trip.controls.powered == [false; 3] {
+        expect advise(trip) == :no_power
+      } else if trip.controls.throttle == 0 {
+        expect advise(trip) == :parked
+      } else {
+        expect is_told_to_rock(trip) == (spot is not none)
+      }
+    }
+  }
 }
 
 test "a rover that's getting nowhere is never left without advice" (seed: u32) {
