@@ -94,6 +94,7 @@ The proofs stop at the simulation. No claim covers the keys, the screen or the l
 |-|-|
 | units, ground, field, dunes | The sand, and how a field is laid out |
 | suspension, controls, wheel, rover, trip | The rover, and one run |
+| hole | Whether the rover is dug in, and what to do now to get out |
 | picture, camera, landscape, scene | The view from the side |
 | dashboard, advice, trip_log, briefing | The rest of what's on the screen |
 | app, view, main | The screens, the keys and the terminal |

@@ -1,19 +1,13 @@
 // One line on what's going wrong, and what the player might do about it.
 import ./field { column_width }
-import ./rover { Contact, end_margin }
+import ./hole { Cue, rocking_throttle }
+import ./rover { Contact, crawl, end_margin }
 import ./suspension { Pair }
 import ./trip { Trip }
-import ./units { millimeter, ticks_per_second }
-
-// A rover that's slower than this is getting nowhere.
-const crawl = 100 * millimeter
-
-// With every pair on, this is about as hard as they can pull on packed sand without spinning.
-pub const rocking_throttle = 6
+import ./units { ticks_per_second }
 
 pub type Advice =
-  | dug_in
-  | dug_in_with_pairs_off
+  | dug_in(Cue)
   | ease_off
   | shift_from(Pair)
   | no_power
@@ -46,12 +40,11 @@ pub fn advise(trip: Trip) -> Advice? {
   if powered.is_empty() { return :no_power }
   if controls.is_braking() { return :parked }
 
-  spinning = powered.filter(pair => rover.wheel(pair).is_spinning())
-  is_crawling = rover.speed.abs() < crawl
-  if is_crawling and spinning.any(pair => contacts[Int(pair)].ground is :churned) {
-    return if powered.size == 3 { :dug_in } else { :dug_in_with_pairs_off }
-  }
+  // Rocking spins the wheels and stops the rover, so the advice below would work against it.
+  if trip.hole is some(hole) { return :dug_in(hole.cue(controls)) }
 
+  spinning = powered.filter(pair => rover.wheel(pair).is_spinning())
+  is_crawling = rover.is_crawling()
   weak_pair =
     Pair.all.find_where(pair => is_holding_back(contacts, pair)).map(index => Pair.all[index])
   if powered.size == 3 and weak_pair is some(pair) and (is_crawling or not spinning.is_empty()) {
@@ -69,9 +62,12 @@ pub fn advise(trip: Trip) -> Advice? {
 
 pub fn Advice.message(self) -> Text {
   match self {
-    :dug_in =>
-      "Dug in! Set the throttle to {rocking_throttle}, then rock: press r to back up, r to charge."
-    :dug_in_with_pairs_off => "Dug in! Press 4, set the throttle to {rocking_throttle}, and rock: r to back up, r to charge."
+    :dug_in(:switch_all_on) => "Dug in! Press 4 to switch every pair on."
+    :dug_in(:set_throttle) => "Dug in! Set the throttle to {rocking_throttle}."
+    :dug_in(:keep_backing) => "Dug in! Keep backing up."
+    :dug_in(:keep_charging) => "Dug in! Keep charging."
+    :dug_in(:back_up) => "Dug in! Press r to back up."
+    :dug_in(:charge) => "Dug in! Press r to charge."
     :ease_off => "The wheels are spinning. Ease off!"
     :shift_from(pair) =>
       "The {pair.name} wheels have little grip. Press {key_for(pair)} to shift their power."
@@ -84,5 +80,6 @@ pub fn Advice.message(self) -> Text {
 }
 
 pub fn Advice.is_urgent(self) -> Bool {
-  self is :dug_in | :dug_in_with_pairs_off | :ease_off | :shift_from(_)
+  if self is :dug_in(cue) { return cue is not :keep_backing | :keep_charging }
+  self is :ease_off | :shift_from(_)
 }

@@ -1,5 +1,5 @@
 import ./controls { Controls }
-import ./pilots { careful_controls, drive, hold }
+import ./pilots { as_told, careful_controls, drive, hold, is_told_to_rock, line_for }
 
 // The first advice that's given on the way across field 1, once the rover is moving.
 fn first_advice(controls: Controls) -> Advice? {
@@ -31,12 +31,14 @@ test "a rover that's pulling away isn't told that it has stalled" {
 test "a rover in a trap is told to rock" {
   var trip = Trip.new(1)
   hold(edit trip, Controls { throttle: 10 }, 30s)
-  expect advise(trip) == :dug_in
+  expect advise(trip) == :dug_in(:set_throttle)
 }
 
 // Switches the pairs only when told to, and keeps the throttle within the gauges unless told to
-// add some.
+// add some, or to rock.
 fn obedient_controls(trip: Trip) -> Controls {
+  if is_told_to_rock(trip) { return as_told(trip.controls, line_for(trip)) }
+
   var controls = trip.controls
   if advise(trip) == :stalled {
     controls.nudge_throttle(1)
@@ -61,6 +63,13 @@ test "the advice gets a stalled rover going again" {
 // On the ridge, two pairs within their gauges only just match the slope, at 4 mm a second.
 test "the advice gets a creeping rover going again" {
   expect drive(8675, now => obedient_controls(now)).outcome() == :arrived
+}
+
+// On these fields, the driver digs into a pocket of drift on a climb, where it's easy to rock back
+// and forth until dark.
+test "the advice gets a driver who has dug in on a climb to the ridge" {
+  seed = u32(each(68, 124, 178, 1472, 5655, 9620, 9963))
+  expect drive(seed, now => obedient_controls(now)).outcome() == :arrived
 }
 
 test "every message fits on a narrow terminal" (advice: Advice) {

@@ -1,9 +1,9 @@
 // The opening screen, which is also the help.
 import extra/term_ui as ui
 import extra/tui { Run, Style }
-import ./advice { rocking_throttle }
 import ./dashboard { bold, dim, plain }
 import ./ground { Ground }
+import ./hole { rocking_throttle }
 import ./landscape { color_of, mark_of }
 
 const story: List<Text> = [

@@ -1,4 +1,5 @@
 // Drivers for the tests. They know only what the dashboard shows a player.
+import ./advice { advise }
 import ./controls { Controls, Throttle, full_throttle }
 import ./suspension { Pair }
 import ./trip { Trip }
@@ -40,6 +41,23 @@ pub fn careful_controls(trip: Trip, choices: [[Bool; 3]]) -> Controls {
   }
 
   best
+}
+
+// The line of advice, which may be blank.
+pub fn line_for(trip: Trip) -> Text { advise(trip)?.message() else "" }
+
+pub fn is_told_to_rock(trip: Trip) -> Bool { line_for(trip).starts_with("Dug in!") }
+
+// The controls after doing just what the words of a "Dug in!" line ask for.
+pub fn as_told(take controls: Controls, line: Str) -> Controls {
+  if line.contains("Press 4") { controls.powered = every_pair }
+  if line.contains("Press r") { controls.reverse() }
+  if line.cut_text("throttle to ").1 is some(setting) {
+    notch = setting.trim_chars(".").to_int() else panic("{line} gives no number")
+    controls.throttle = notch
+  }
+
+  controls
 }
 
 pub fn hold(edit trip: Trip, controls: Controls, time: Duration) {

@@ -12,6 +12,9 @@ const drag = 1300
 // The rover can't come closer than this to either end of the field.
 pub const end_margin = 4 * meter
 
+// A rover that's slower than this is getting nowhere.
+pub const crawl = 100 * millimeter
+
 // Where one pair meets the ground.
 pub data Contact { ground: Ground, load: Load, slope: Int }
 
@@ -36,6 +39,8 @@ pub fn Rover.new(x: Int) -> Rover {
 pub fn Rover.wheel(self, pair: Pair) -> Wheel { @wheels[Int(pair)] }
 
 pub fn Rover.is_spinning(self) -> Bool { @wheels.any(each => each.is_spinning()) }
+
+pub fn Rover.is_crawling(self) -> Bool { @speed.abs() < crawl }
 
 // The contact of each pair, from the rear.
 pub fn Rover.contacts(self, field: Field) -> [Contact; 3] {

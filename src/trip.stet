@@ -2,6 +2,7 @@
 import ./controls { Controls }
 import ./dunes { goal, start }
 import ./field { Field, follows_from, is_undisturbed }
+import ./hole { Hole, hole_after }
 import ./rover { Rover }
 import ./units { ticks_per_second }
 
@@ -20,6 +21,7 @@ pub type Trip {
   pub readonly field: Field,
   pub readonly rover: Rover,
   pub readonly ticks: Size = 0,
+  pub readonly hole: Hole? = none,
   pub controls: Controls = Controls {},
 }
   claim @ticks <= afternoon_ticks
@@ -64,6 +66,7 @@ pub fn Trip.step(edit self) {
 
   if @outcome() is not none { return }
   @rover.step(edit @field, @controls)
+  @hole = hole_after(@hole, @rover, @field, @controls)
   @ticks += 1
 }
 

@@ -3,7 +3,9 @@ import ./advice { advise }
 import ./controls { Throttle }
 import ./field { column_width }
 import ./helpers { sand_in }
-import ./pilots { careful_controls, drive, every_pair, hold, pair_choices }
+import ./pilots {
+  as_told, careful_controls, drive, every_pair, hold, is_told_to_rock, line_for, pair_choices,
+}
 import ./suspension { Pair, per_pair }
 import ./units { meter }
 
@@ -96,31 +98,16 @@ fn Escape.charge(edit self, throttle: Throttle?) {
   }
 }
 
-// Reads the "Dug in!" line, and does just what it says: presses 4 if it's told to, and rocks at the
-// throttle that it's given.
+// Reads the line every 0.4 seconds, and does just what it says. Returns whether that ends the hole
+// on the ridge's side, within 90 seconds.
 fn rocks_free_as_told(take trip: Trip) -> Bool {
-  line = advise(trip)?.message() else panic("there's no advice")
-  setting = line.cut_text("throttle").1 else panic("{line} doesn't mention the throttle")
-  numbers = setting.words().filter_map(word => word.trim_chars(",").to_int())
-  throttle = numbers.first() else panic("{line} gives no number for the throttle")
-  powered = if line.contains("Press 4") { every_pair } else { trip.controls.powered }
-
-  var escape = Escape.new(trip), swings = 0
-  while not escape.is_over() {
-    hold(edit escape.trip, Controls { throttle: -throttle, powered }, 1s + 500ms * (swings % 3))
-    hold(edit escape.trip, Controls { throttle, powered }, 1s)
-    while escape.trip.rover.speed > 0 and not escape.is_over() {
-      hold(edit escape.trip, Controls { throttle, powered }, 200ms)
-    }
-
-    swings += 1
+  spot = trip.hole?.spot else panic("it isn't in a hole")
+  var escape = Escape { ..Escape.new(trip), clear: min(spot + 3 * meter, goal) }
+  while not escape.is_over() and is_told_to_rock(escape.trip) {
+    hold(edit escape.trip, as_told(escape.trip.controls, line_for(escape.trip)), 400ms)
   }
 
   escape.is_free()
-}
-
-fn is_told_to_rock(trip: Trip) -> Bool {
-  advise(trip) is some(tip) and tip.message().starts_with("Dug in!")
 }
 
 // Floors it from where the rover is, until the screen says that it's dug in.
@@ -144,7 +131,7 @@ test "the advice on the screen frees a rover that has only just dug in" {
 
 // No one way of rocking suits every hole, and README.md has another for the rest.
 test "doing what the screen says gets out of most traps, whichever pairs dug them" {
-  (powered, (time, percent)) = (each(pair_choices), each((4s, 95), (20s, 85)))
+  (powered, time) = (each(pair_choices), each(4s, 20s))
   var traps = List<Trip>()
   for seed in 1..=4 {
     fresh = Trip.new(u32(seed))
@@ -156,7 +143,7 @@ test "doing what the screen says gets out of most traps, whichever pairs dug the
   }
 
   freed = traps.count(trip => rocks_free_as_told(copy trip))
-  expect traps.size >= 30 and freed * 100 >= traps.size * percent
+  expect traps.size >= 30 and freed * 100 >= traps.size * 95
 }
 
 // This is what README.md advises for a deep hole.

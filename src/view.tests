@@ -1,7 +1,8 @@
 // A Session runs the view with no terminal.
+import ./dunes { start }
 import ./pilots { careful_controls, drive, hold, pair_choices }
 import ./trip { Trip }
-import ./units { meter }
+import ./units { meter, millimeter }
 
 const right = "\x1b[C"
 const left = "\x1b[D"
@@ -150,6 +151,51 @@ test "while I rock in a hole, the line is only about getting out" {
       game.wait(200ms)
       expect game.line().starts_with("Dug in!")
     }
+  }
+}
+
+test "the brakes, the help and the log don't end a hole" {
+  var game = Game.in_a_hole()
+  game.press(" ")
+  game.wait(2s)
+  expect game.line().starts_with("The brakes are on")
+  game.press(each("l", "?").repeat(2))
+  game.press(right)
+  for _ in 0..10 {
+    expect game.line().starts_with("Dug in!")
+    game.wait(200ms)
+  }
+}
+
+test "switching every pair off doesn't end a hole" {
+  var game = Game.in_a_hole()
+  game.press("123")
+  game.wait(2s)
+  expect game.line().starts_with("Every pair is switched off")
+  game.press("4")
+  expect game.line().starts_with("Dug in!")
+}
+
+test "backing away ends a hole after 8 meters" {
+  var game = Game.in_a_hole()
+  spot = game.app.trip.hole?.spot else panic("it's in a hole")
+  expect (spot - start - 7500 * millimeter).abs() < 50 * millimeter
+  while game.app.trip.rover.x > spot - 8 * meter {
+    expect game.line().starts_with("Dug in!") and game.app.trip.ticks < 40 * ticks_per_second
+    hold(edit game.app.trip, Controls { throttle: -5 }, 200ms)
+  }
+
+  expect not game.line().contains("Dug in!")
+  game.wait(4s)
+  expect game.line().starts_with("That's the lander.")
+}
+
+test "trying again or going to the next field ends a hole" {
+  var game = Game.in_a_hole()
+  game.press("l{each("t", "n")}{right.repeat(5)}")
+  for _ in 0..10 {
+    expect game.line() == ""
+    game.wait(200ms)
   }
 }
 

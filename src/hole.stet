@@ -1,0 +1,107 @@
+// Being dug in, and how to rock out. This only watches the run, for the sake of the advice.
+import ./controls { Controls }
+import ./dunes { goal }
+import ./field { Field }
+import ./rover { Rover }
+import ./suspension { Pair }
+import ./units { meter, millimeter, ticks_per_second }
+
+// The rover has left a hole once it's this far past the spot, or this far short of it.
+const clear_ahead = 3 * meter
+const clear_behind = 8 * meter
+
+// With every pair on, this is about as hard as they can pull on packed sand without spinning.
+pub const rocking_throttle = 6
+
+// A swing gets this long to turn the rover around. After that, a slower one mostly just digs.
+const ticks_to_turn = ticks_per_second * 6 / 5
+const swing_speed = 300 * millimeter
+
+// A slow charge is still worth finishing if it will get out within this long.
+const ticks_to_grind_out = 15 * ticks_per_second
+
+// How far to back up, by turns. With just one length, the rover can fall into a rhythm that gets
+// nowhere.
+const run_ups = [1000 * millimeter, 700 * millimeter, 500 * millimeter]
+
+// What to do now, to get out.
+pub type Cue = switch_all_on | set_throttle | keep_backing | keep_charging | back_up | charge
+
+// Once a swing is judged, the verdict stands, so that the advice can't waver.
+type Verdict = getting_out | turn_around
+
+// A stretch in which the controls are left alone.
+data Swing { controls: Controls, from: Int, ticks: Size = 0, verdict: Verdict? = none }
+
+pub type Hole {
+  // Where the rover dug in.
+  pub readonly spot: Int,
+  swing: Swing,
+  // How many times it has been time to stop backing up.
+  run_ups_made: Size = 0,
+}
+
+fn is_digging_in(rover: Rover, field: Field, controls: Controls) -> Bool {
+  not controls.is_braking() and rover.is_crawling() and Pair.all.any(pair => {
+    controls.is_powered(pair)
+      and rover.wheel(pair).is_spinning()
+      and field.ground_at(rover.x + pair.offset) is :churned
+  })
+}
+
+// The hole that the rover is in after a tick, given the one that it was in before.
+pub fn hole_after(before: Hole?, rover: Rover, field: Field, controls: Controls) -> Hole? {
+  if before is some(was) and -clear_behind < rover.x - was.spot < clear_ahead {
+    var hole = was
+    hole.watch_swing(rover, field, controls)
+    return hole
+  }
+
+  if not is_digging_in(rover, field, controls) { return none }
+  Hole { spot: rover.x, swing: Swing { controls, from: rover.x } }
+}
+
+fn Hole.watch_swing(edit self, rover: Rover, field: Field, controls: Controls) {
+  if controls != @swing.controls { @swing = Swing { controls, from: rover.x } }
+  if @swing.verdict is not none or setup_cue(controls) is not none { return }
+
+  @swing.ticks += 1
+  is_slow = @swing.ticks >= ticks_to_turn and rover.speed * controls.throttle.sign() < swing_speed
+  if controls.throttle > 0 {
+    if not is_slow { return }
+    @swing.verdict = if @will_get_out(rover, field, controls) { :getting_out } else { :turn_around }
+  } else if is_slow or @swing.from - rover.x >= run_ups[@run_ups_made % run_ups.size] {
+    @swing.verdict = :turn_around
+    @run_ups_made += 1
+  }
+}
+
+// Tries the rest of a charge on a copy of the run.
+fn Hole.will_get_out(self, rover: Rover, field: Field, controls: Controls) -> Bool {
+  var ahead = copy rover, sand = copy field
+  for _ in 0..ticks_to_grind_out {
+    ahead.step(edit sand, controls)
+    if ahead.x >= min(@spot + clear_ahead, goal) { return true }
+  }
+
+  false
+}
+
+// What has to change before the controls are set for rocking, if anything.
+fn setup_cue(controls: Controls) -> Cue? {
+  if controls.powered != [true; 3] { return :switch_all_on }
+  if controls.throttle.abs() != rocking_throttle { :set_throttle } else { none }
+}
+
+pub fn Hole.cue(self, controls: Controls) -> Cue {
+  if setup_cue(controls) is some(cue) { return cue }
+
+  // This answers r at once, and doesn't wait for the tick that starts the next swing.
+  is_time_to_turn = @swing.controls == controls and @swing.verdict == :turn_around
+  match (controls.throttle > 0, is_time_to_turn) {
+    (true, false) => :keep_charging
+    (true, true) => :back_up
+    (false, false) => :keep_backing
+    (false, true) => :charge
+  }
+}
