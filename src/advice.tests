@@ -36,7 +36,7 @@ test "a rover in a trap is told to rock" {
 
 // Switches the pairs only when told to, and keeps the throttle within the gauges unless told to
 // add some, or to rock.
-fn obedient_controls(trip: Trip) -> Controls {
+fn obedient_controls(trip: Trip, percent: Int = 95) -> Controls {
   if is_told_to_rock(trip) { return as_told(trip.controls, line_for(trip)) }
 
   var controls = trip.controls
@@ -46,7 +46,7 @@ fn obedient_controls(trip: Trip) -> Controls {
   }
 
   if advise(trip) is some(:shift_from(pair) | :shift_to(pair)) { controls.toggle(pair) }
-  careful_controls(trip, [controls.powered])
+  careful_controls(trip, [controls.powered], percent)
 }
 
 test "a driver who minds the gauges and follows the advice reaches the ridge" (seed: u32) {
@@ -70,6 +70,18 @@ test "the advice gets a creeping rover going again" {
 test "the advice gets a driver who has dug in on a climb to the ridge" {
   seed = u32(each(68, 124, 178, 1472, 5655, 9620, 9963))
   expect drive(seed, now => obedient_controls(now)).outcome() == :arrived
+}
+
+// This driver is slower, and digs in on the ridge with half a minute to spare. Turning back from a
+// slow charge that was about to get through would lose the run.
+test "a driver who keeps the gauges out of the yellow is talked up the ridge in time" {
+  seed = u32(each(42, 299, 379))
+  expect drive(seed, now => obedient_controls(now, 85)).outcome() == :arrived
+}
+
+test "in a hole, a line that asks for a key stands out from one that doesn't" (cue: Cue) {
+  advice = Advice.dug_in(cue)
+  expect advice.is_urgent() != advice.message().contains("Keep")
 }
 
 test "every message fits on a narrow terminal" (advice: Advice) {

@@ -17,13 +17,13 @@ pub const pair_choices = [
   [false, false, true],
 ]
 
-// The highest throttle at which every pair's pull is well within its grip.
-fn safe_throttle(trip: Trip, powered: [Bool; 3]) -> Throttle {
+// The highest throttle at which every pair's pull is within `percent` of its grip.
+fn safe_throttle(trip: Trip, powered: [Bool; 3], percent: Int) -> Throttle {
   contacts = trip.rover.contacts(trip.field)
   for throttle in reverse 1..=full_throttle {
     controls = Controls { throttle, powered }
     holds = Pair.all.all(pair => {
-      controls.pull(pair, trip.rover.speed) * 100 <= contacts[Int(pair)].grip() * 95
+      controls.pull(pair, trip.rover.speed) * 100 <= contacts[Int(pair)].grip() * percent
     })
 
     if holds { return throttle }
@@ -33,10 +33,10 @@ fn safe_throttle(trip: Trip, powered: [Bool; 3]) -> Throttle {
 }
 
 // The most throttle that will hold, with whichever choice of pairs allows the most.
-pub fn careful_controls(trip: Trip, choices: [[Bool; 3]]) -> Controls {
+pub fn careful_controls(trip: Trip, choices: [[Bool; 3]], percent: Int = 95) -> Controls {
   var best = Controls {}
   for powered in choices {
-    throttle = safe_throttle(trip, powered)
+    throttle = safe_throttle(trip, powered, percent)
     if throttle > best.throttle { best = Controls { throttle, powered } }
   }
 

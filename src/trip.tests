@@ -146,6 +146,38 @@ test "doing what the screen says gets out of most traps, whichever pairs dug the
   expect traps.size >= 30 and freed * 100 >= traps.size * 95
 }
 
+test "in a hole, the line asks for what's missing, waits for its key, and never holds me up" (
+  seed: u32,
+) {
+  var rng = random.new(seed)
+  fresh = Trip.new(seed)
+  for digging in Digging.all {
+    var trip = trapped(fresh, rng.between(start, goal - meter), legs_of(digging, edit rng))
+    spot = trip.hole?.spot else continue
+    for _ in 0..8 {
+      throttle = [6, 6, 6, -6, -6, -6, 1, -5, 7, -10][rng.below(10)]
+      powered = if rng.chance(0.8) { every_pair } else { pair_choices[rng.between(1, 6)] }
+      trip.controls = Controls { throttle, powered }
+
+      var asked: Text? = none, slow_ticks = 0
+      for _ in 0..[10, 100, 100, 1500][rng.below(4)] {
+        if trip.hole?.spot != spot or trip.outcome() is not none { break }
+        line = line_for(trip)
+        expect line.contains("Press 4") == (powered != every_pair)
+        expect line.contains("throttle") == (powered == every_pair and throttle.abs() != 6)
+        if line.contains("Keep charging") or line.contains("r to back up") { expect throttle == 6 }
+        if line.contains("Keep backing") or line.contains("r to charge") { expect throttle == -6 }
+
+        expect asked is none or asked == line
+        if not line.contains("Keep") { asked = line }
+        if trip.rover.speed * throttle.sign() < 3 * meter / 10 { slow_ticks += 1 }
+        expect asked is not none or slow_ticks < 17 * ticks_per_second
+        trip.step()
+      }
+    }
+  }
+}
+
 // This is what README.md advises for a deep hole.
 fn rocks_free_by_the_book(take trip: Trip) -> Bool {
   far_enough = trip.rover.x - meter
@@ -289,6 +321,25 @@ test "a rover that's getting nowhere is never left without advice" (seed: u32) {
       expect was_advised or trip.rover.traveled - before > meter / 20 or trip.outcome() is not none
     }
   }
+}
+
+test "the run and the sand are the same as with no advice at all" (seed: u32) {
+  var rng = random.new(seed), trip = Trip.new(seed)
+  var rover = copy trip.rover, field = copy trip.field
+  while trip.outcome() is none {
+    controls = if is_told_to_rock(trip) {
+      as_told(trip.controls, line_for(trip))
+    } else {
+      Controls { throttle: rng.between(4, 10) }
+    }
+
+    before = trip.ticks
+    hold(edit trip, controls, 400ms)
+    for _ in before..trip.ticks { rover.step(edit field, controls) }
+    expect trip.rover == rover and trip.controls == controls
+  }
+
+  expect trip.field == field
 }
 
 test "a run that's over stays as it ended" {

@@ -154,6 +154,55 @@ test "while I rock in a hole, the line is only about getting out" {
   }
 }
 
+// Reads the screen every 0.4 seconds, and presses just the keys that it asks for.
+fn Game.expect_to_be_talked_out(edit self) {
+  spot = @app.trip.hole?.spot else panic("it isn't in a hole")
+  deadline = @app.trip.ticks + 90 * ticks_per_second
+  while @app.trip.rover.x < spot + 3 * meter {
+    line = @line()
+    expect line.starts_with("Dug in!") and @app.trip.ticks < deadline
+    if line.contains("Press 4") { @press("4") }
+    if line.contains("Press r") { @press("r") }
+    if line.contains("throttle to 6") {
+      @press(if @app.trip.controls.throttle > 6 { left } else { right })
+    }
+
+    hold(edit @app.trip, @app.trip.controls, 400ms)
+  }
+
+  expect not @line().contains("Dug in!")
+}
+
+test "doing only what the line says gets out of a hole, and then the line lets go" {
+  var game = Game.in_a_hole()
+  game.expect_to_be_talked_out()
+}
+
+test "with a pair off, the line asks for 4 and then for the throttle" {
+  var game = Game.new(seed: 42)
+  hold(edit game.app.trip, Controls { throttle: 10, powered: [true, true, false] }, 8s)
+  expect game.line() == "Dug in! Press 4 to switch every pair on."
+  game.press("4")
+  expect game.line() == "Dug in! Set the throttle to 6."
+  game.expect_to_be_talked_out()
+}
+
+test "the line asks for r until it's pressed, and then says to keep going" {
+  var game = Game.in_a_hole()
+  game.press(left.repeat(4))
+  for (going, turn) in [("charging", "back up"), ("backing up", "charge")] {
+    expect game.line() == "Dug in! Keep {going}."
+    game.wait(2400ms)
+    for keys in ["", "ll", "??"] {
+      game.press(keys)
+      expect game.line() == "Dug in! Press r to {turn}."
+      game.wait(400ms)
+    }
+
+    game.press("r")
+  }
+}
+
 test "the brakes, the help and the log don't end a hole" {
   var game = Game.in_a_hole()
   game.press(" ")
