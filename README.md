@@ -28,10 +28,13 @@ are newtons. Ease off when it turns yellow. The pairs that are on share the powe
 one is in a pocket of pale drift, switch it off and the others can pull harder. A climb takes weight,
 and so grip, off the front pair.
 
-If you're dug in, press 4 to switch every pair on, and set the throttle to 6. Press r to back up, and
-r again to charge. Rolling packs churned sand, and spinning loosens it again. Some holes take more,
-and up to a minute or two: back up at 7, for as much as a meter, and then charge, by turns within the
-gauges and at 6.
+If you're dug in, ignore the gauges and do what the "Dug in!" line says. It has you switch every pair
+on and set the throttle to 6, and then tells you when to press r, to back up and to charge. Rolling
+packs churned sand, and spinning loosens it again. The usual advice returns once you're 3 m past where
+you dug in, or 8 m short of it.
+
+If that fails, leave the line. The harder holes can take a minute or two: back up at 7, for as much as
+a meter, and then charge, by turns within the gauges and at 6.
 
 The trip log sets the distance traveled beside each pair's turns, marks churned ground on a profile
 of the field, and shows the ruts and piles close up.

@@ -11,8 +11,10 @@ const story: List<Text> = [
   "",
   "A pair of wheels that pulls harder than it grips will spin, and dig itself in.",
   "Ease off when a gauge turns yellow. If one pair is on soft ground, switch it",
-  "off, and the others get its power. If you're stuck, switch every pair on, and",
-  "rock back and forth with the throttle at {rocking_throttle}, which packs the sand.",
+  "off, and the others get its power. But once you're dug in, ignore the gauges",
+  "and follow the \"Dug in!\" line: every pair on, and rock with the throttle at {rocking_throttle}.",
+  "If that fails, leave the line. For a harder hole, back up at 7, for as much as",
+  "a meter, and then charge, by turns within the gauges and at 6.",
 ]
 
 const keys = [
@@ -27,7 +29,7 @@ const keys = [
 
 pub fn show(seed: u32) {
   ui.canvas((edit frame) => {
-    (left, top) = (max((frame.columns - 78) / 2, 0), max((frame.rows - 19) / 2, 0))
+    (left, top) = (max((frame.columns - 78) / 2, 0), max((frame.rows - 21) / 2, 0))
     title = Style { color: color_of(:sand).color(), bold: true }
     frame.put_row(left, top, [
       Run { text: "SIX WHEELS IN SOFT SAND", style: title },
@@ -35,12 +37,12 @@ pub fn show(seed: u32) {
     ])
     for row, line in story { frame.put(left, top + 2 + row, line, Style {}) }
 
-    frame.put_row(left, top + 10, [dim("Keys".pad_end(40) + "Ground, and its grip for the load")])
+    frame.put_row(left, top + 12, [dim("Keys".pad_end(40) + "Ground, and its grip for the load")])
     for row, (key, action) in keys {
-      frame.put_row(left, top + 11 + row, [bold(key.pad_end(7)), plain(action)])
+      frame.put_row(left, top + 13 + row, [bold(key.pad_end(7)), plain(action)])
     }
 
-    for row, ground in Ground.all { frame.put_row(left + 40, top + 11 + row, legend(ground)) }
+    for row, ground in Ground.all { frame.put_row(left + 40, top + 13 + row, legend(ground)) }
   })
 }
 

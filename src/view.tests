@@ -1,5 +1,6 @@
 // A Session runs the view with no terminal.
 import ./dunes { start }
+import ./ground { Ground }
 import ./pilots { careful_controls, drive, hold, pair_choices }
 import ./trip { Trip }
 import ./units { meter, millimeter }
@@ -41,6 +42,26 @@ test "the briefing comes first, and no time passes while it's open" {
   game.press("?")
   game.wait(1s)
   expect game.app.screen is :briefing and game.app.trip.ticks == 10
+}
+
+test "the help fits in 80 by 24, with the way out of the harder holes" {
+  var game = Game.new()
+  game.press("?")
+  page = game.screen().words().list().join(" ")
+  expect page.contains(
+    "back up at 7, for as much as a meter, and then charge, by turns within the gauges and at 6."
+  )
+  for ground in Ground.all { expect page.contains("{ground.title} {ground.friction}%") }
+  for key in ["→ ← more", "space brakes", "r reverse", "1 2 3 switch", "4 switch", "l trip log"] {
+    expect page.contains(key)
+  }
+
+  expect page.ends_with("? pause on this page enter drive q quit")
+
+  // A larger terminal shows no more.
+  var large = Game.new((120, 40))
+  large.press("?")
+  expect large.screen().words().list().join(" ") == page
 }
 
 test "the keys set the throttle and switch the pairs" {
