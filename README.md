@@ -67,7 +67,16 @@ The numbers are those of the rules in NOTES.md.
    rover's movement plus its own slip, so the two differ by no more than it slipped. How fast a pair
    spins up, and what the trip log prints, are only tested.
 
-The proofs stop at the simulation. No claim covers the keys, the screen or the layout of a field.
+And these hold for the advice:
+
+8. A hole lasts until the rover is 3 m past where it dug in, or 8 m short of it, and a run starts with
+   none. In a hole, the advice is about getting out, unless the brakes are on or every pair is off, and
+   outside one it never is. It asks for 4 just when a pair is off, and otherwise for the throttle just
+   when that isn't at 6. While the hole lasts and the controls are left alone, a request for a key
+   stays. When a hole begins, when it's time to press r, and the words of each line are only tested.
+9. A tick moves the rover and the sand by the controls alone, whatever the advice is.
+
+No claim covers the keys, what's drawn on the screen or the layout of a field.
 
 ## What's only tested
 
@@ -76,13 +85,17 @@ The proofs stop at the simulation. No claim covers the keys, the screen or the l
 - The dashboard. Each pair's panel is compared with that pair's state after generated drives. The
   header, the advice and the scene are tested on examples. On generated fields, a rover that's getting
   nowhere always gets some advice.
+- Holes. On generated drives, the line begins "Dug in!" from the tick when the rover digs in, and
+  doesn't say to keep going for 17 seconds at under 0.3 m/s. The brakes, the help and the log don't end
+  a hole, and starting over does.
 - Each key, and that a pause or the end of the run leaves the run as it was.
-- Fairness (rule 7). On generated fields, a careful driver and one who follows the advice both arrive,
+- Fairness (rules 7 and 10). On generated fields, a careful driver and one who follows the advice both arrive,
   and flooring it doesn't. On three fields, no steady throttle gets across, though on about one
   field in a hundred, a steady 5 does.
 - Rocking (rule 7), where getting out means getting 3 m further on.
-  - On four fields, doing just what the "Dug in!" line says gets out within 90 seconds, from at least
-    95% of the traps that were dug for 4 seconds and 85% of those dug for 20, whichever pairs dug them.
+  - On four fields, reading the line every 0.4 seconds and doing just what it says gets out within 90
+    seconds, from at least 95% of the holes that were dug for 4 seconds and 95% of those dug for 20,
+    whichever pairs dug them.
   - On three fields, rocking near half throttle gets out of a trap dug for 4 seconds from any meter of
     the way.
   - On two fields, the advice above for the harder holes gets out within 90 seconds, after 20 seconds at

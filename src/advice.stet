@@ -34,6 +34,20 @@ fn is_pulling_away(trip: Trip) -> Bool {
 }
 
 pub fn advise(trip: Trip) -> Advice? {
+  // In a hole there's always advice, and only the power and the brakes come before getting out.
+  claim if trip.hole is some(hole) {
+    result
+      == if not trip.controls.powered.has(true) {
+        Advice.no_power
+      } else if trip.controls.throttle == 0 {
+        Advice.parked
+      } else {
+        Advice.dug_in(hole.cue(trip.controls))
+      }
+  } else {
+    result is not some(:dug_in(_))
+  }
+
   (rover, controls) = (trip.rover, trip.controls)
   contacts = rover.contacts(trip.field)
   powered = Pair.all.filter(pair => controls.is_powered(pair))
@@ -80,6 +94,6 @@ pub fn Advice.message(self) -> Text {
 }
 
 pub fn Advice.is_urgent(self) -> Bool {
-  if self is :dug_in(cue) { return cue is not :keep_backing | :keep_charging }
+  if self is :dug_in(cue) { return cue.asks_for_key() }
   self is :ease_off | :shift_from(_)
 }

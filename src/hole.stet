@@ -27,6 +27,8 @@ const run_ups = [1000 * millimeter, 700 * millimeter, 500 * millimeter]
 // What to do now, to get out.
 pub type Cue = switch_all_on | set_throttle | keep_backing | keep_charging | back_up | charge
 
+pub fn Cue.asks_for_key(self) -> Bool { self is not :keep_backing | :keep_charging }
+
 // Once a swing is judged, the verdict stands, so that the advice can't waver.
 type Verdict = getting_out | turn_around
 
@@ -94,6 +96,14 @@ fn setup_cue(controls: Controls) -> Cue? {
 }
 
 pub fn Hole.cue(self, controls: Controls) -> Cue {
+  // It asks for just what's missing, and knows which way the throttle is.
+  claim match result {
+    :switch_all_on => controls.powered.has(false)
+    :set_throttle => not controls.powered.has(false) and controls.throttle.abs() != 6
+    :keep_charging | :back_up => not controls.powered.has(false) and controls.throttle == 6
+    :keep_backing | :charge => not controls.powered.has(false) and controls.throttle == -6
+  }
+
   if setup_cue(controls) is some(cue) { return cue }
 
   // This answers r at once, and doesn't wait for the tick that starts the next swing.

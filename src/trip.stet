@@ -28,7 +28,7 @@ pub type Trip {
 
 pub fn Trip.new(seed: u32) -> Trip {
   claim result.ticks == 0 and result.outcome() is none
-  claim result.rover == Rover.new(start)
+  claim result.rover == Rover.new(start) and result.hole is none
 
   Trip { field: dunes.generate(seed), rover: Rover.new(start) }
 }
@@ -62,6 +62,19 @@ pub fn Trip.step(edit self) {
   // With no wheel spinning, every rut stays just as it is, whichever way the rover is going.
   claim if not @rover.is_spinning() {
     every index in 0..@field.columns.size { is_undisturbed(old @field, @field, index) }
+  }
+
+  // A hole lasts until the rover is 3 m past its spot or 8 m short of it, whatever the controls. A
+  // new one is where the rover is.
+  claim if old @hole is some(was) and -8_000_000 < @rover.x - was.spot < 3_000_000 {
+    @hole?.spot == was.spot
+  } else {
+    @hole is none or @hole?.spot == @rover.x or (old self).outcome() is not none
+  }
+
+  // While it lasts, no tick takes back a request for a key.
+  claim if old @hole is some(was) and @hole is some(now) and now.spot == was.spot {
+    not was.cue(@controls).asks_for_key() or now.cue(@controls) == was.cue(@controls)
   }
 
   if @outcome() is not none { return }

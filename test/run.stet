@@ -34,7 +34,9 @@ fn main() {
 
   // All the power on the front pair digs it in.
   terminal.add("12dddddddddd".bytes)
-  wait_for(terminal, edit screen, "Dug in!")
+  wait_for(terminal, edit screen, "Dug in! Press 4")
+  terminal.add("4".bytes)
+  wait_for(terminal, edit screen, "Dug in! Set the throttle to 6")
   terminal.add("l".bytes)
   wait_for(terminal, edit screen, "Deepest rut")
   terminal.add("q".bytes)
