@@ -1,13 +1,9 @@
 # Notes
 
 ## Open questions
-- The spec doesn't say whether thrown sand may land in an older rut. Here it may: "ruts remain" is
-  taken to mean that nothing but a spinning wheel reshapes the ground, and that churned ground never
-  looks untouched again. So rocking with the wheels spinning can fill a rut of 10 cm right up.
-- Must one way of rocking get out of every trap? Here it needn't: rule 7 is taken to mean that some
-  way does. The screen advises every pair on and a throttle of 6, which isn't enough for every hole.
-- Should every field need more than a steady throttle? Here it needn't: on about one field in a
-  hundred, such as 1055, setting it to 5 and touching nothing else wins.
+- Should the line also guide the way out of the harder holes? Here it doesn't. That way uses other
+  throttles and pairs, so the line goes on asking for 6 and for every pair, and the help says to leave
+  the line, once it has failed. Rule 8 is taken to be about the line's own way out.
 
 ## Rules that must always hold
 1. Sand moves in whole units, and none is ever created or destroyed.
@@ -23,6 +19,9 @@
 10. A driver who minds the gauges and follows the advice reaches the ridge.
 
 ## Other rules
+- Thrown sand may land in an older rut, and even fill it. Churned ground never looks untouched again.
+- For rule 7, it's enough that some way of rocking gets out of each trap, and the odd field may be won
+  at a steady throttle.
 - The ridge is 116 m from the start, and is the highest ground. Reaching it on the last tick counts.
 - The clock stops during the briefing and the trip log, and slows with a terminal that can't keep up.
 - The brakes work on every pair that isn't spinning, whether it's on or off, from the tick after it
@@ -47,5 +46,5 @@
 - The distance traveled is horizontal, and includes backing up. The log rounds distances up to a
   tenth of a meter.
 - A pair that spins against the rover's motion can turn less than the distance traveled. "Spun away"
-  is what's left over in all, and is never below 0%.
+  is never below 0%.
 - Trying again starts on untouched sand. Nothing is saved.

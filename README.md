@@ -8,7 +8,8 @@ beneath themselves and pile it behind, so impatience digs a trap.
     tmp/main               # a field at random
     tmp/main --field 42    # the same field every time
 
-It's best in color, at 80 by 24 or larger.
+It's best in color, at 80 by 24 or larger. While you drive at 80 by 24, the game sends about 450 KB a
+second. On a slower link it slows down, clock and all.
 
 ## Playing
 
@@ -37,7 +38,8 @@ If that fails, leave the line. The harder holes can take a minute or two: back u
 a meter, and then charge, by turns within the gauges and at 6.
 
 The trip log sets the distance traveled beside each pair's turns, marks churned ground on a profile
-of the field, and shows the ruts and piles close up.
+of the field, and shows the ruts and piles close up. "Spun away" is a net figure: it's how far a pair's
+turns exceed the distance traveled, so slip against the rover's motion can offset slip with it.
 
 ## What's proved
 
