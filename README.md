@@ -91,9 +91,10 @@ No claim covers the keys, what's drawn on the screen or the layout of a field.
   doesn't say to keep going for 17 seconds at under 0.3 m/s. The brakes, the help and the log don't end
   a hole, and starting over does.
 - Each key, and that a pause or the end of the run leaves the run as it was.
-- Fairness (rules 7 and 10). On generated fields, a careful driver and one who follows the advice both arrive,
-  and flooring it doesn't. On three fields, no steady throttle gets across, though on about one
-  field in a hundred, a steady 5 does.
+- Fairness (rules 7 and 10). On generated fields, a careful driver and one who follows the advice both
+  arrive, and flooring it doesn't. One who also keeps every gauge out of the yellow is slower, and runs
+  out of daylight on about 4 fields in 10,000. On three fields, no steady throttle gets across, though
+  on about one field in a hundred, a steady 5 does.
 - Rocking (rule 7), where getting out means getting 3 m further on.
   - On four fields, reading the line every 0.4 seconds and doing just what it says gets out within 90
     seconds, from at least 95% of the holes that were dug for 4 seconds and 95% of those dug for 20,
