@@ -3,7 +3,7 @@ import ./pilots { as_told, careful_controls, drive, hold, is_told_to_rock, line_
 
 // The first advice that's given on the way across field 1, once the rover is moving.
 fn first_advice(controls: Controls) -> Advice? {
-  var trip = Trip.new(1)
+  var trip = Trip.new(1, :autumn)
   hold(edit trip, controls, 200ms)
   while advise(trip) is none and trip.outcome() is none { hold(edit trip, controls, 20ms) }
   advise(trip)
@@ -20,7 +20,7 @@ test first_advice {
 }
 
 test "a rover that's pulling away isn't told that it has stalled" {
-  var trip = Trip.new(1)
+  var trip = Trip.new(1, :autumn)
   trip.controls.throttle = each(-1, 1, 5)
   for _ in 0..50 {
     expect advise(trip) is none
@@ -29,7 +29,7 @@ test "a rover that's pulling away isn't told that it has stalled" {
 }
 
 test "a rover in a trap is told to rock" {
-  var trip = Trip.new(1)
+  var trip = Trip.new(1, :autumn)
   hold(edit trip, Controls { throttle: 10 }, 30s)
   expect advise(trip) == :dug_in(:set_throttle)
 }
@@ -50,33 +50,33 @@ fn obedient_controls(trip: Trip, percent: Int = 95) -> Controls {
 }
 
 test "a driver who minds the gauges and follows the advice reaches the ridge" (seed: u32) {
-  expect drive(seed, now => obedient_controls(now)).outcome() == :arrived
+  expect drive(seed, each(:summer, :autumn), now => obedient_controls(now)).outcome() == :arrived
 }
 
 // On field 42, the rover stalls with its middle pair in a drift. On field 0, it stalls on the
 // ridge.
 test "the advice gets a stalled rover going again" {
   seed = u32(each(0, 42))
-  expect drive(seed, now => obedient_controls(now)).outcome() == :arrived
+  expect drive(seed, :autumn, now => obedient_controls(now)).outcome() == :arrived
 }
 
 // On the ridge, two pairs within their gauges only just match the slope, at 4 mm a second.
 test "the advice gets a creeping rover going again" {
-  expect drive(8675, now => obedient_controls(now)).outcome() == :arrived
+  expect drive(8675, :autumn, now => obedient_controls(now)).outcome() == :arrived
 }
 
 // On these fields, the driver digs into a pocket of drift on a climb, where it's easy to rock back
 // and forth until dark.
 test "the advice gets a driver who has dug in on a climb to the ridge" {
   seed = u32(each(68, 124, 178, 1472, 5655, 9620, 9963))
-  expect drive(seed, now => obedient_controls(now)).outcome() == :arrived
+  expect drive(seed, :autumn, now => obedient_controls(now)).outcome() == :arrived
 }
 
 // This driver is slower, and digs in on the ridge with half a minute to spare. Turning back from a
 // slow charge that was about to get through would lose the run.
 test "a driver who keeps the gauges out of the yellow is talked up the ridge in time" {
   seed = u32(each(42, 299, 379))
-  expect drive(seed, now => obedient_controls(now, 85)).outcome() == :arrived
+  expect drive(seed, :autumn, now => obedient_controls(now, 85)).outcome() == :arrived
 }
 
 test "in a hole, a line that asks for a key stands out from one that doesn't" (cue: Cue) {

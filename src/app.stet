@@ -1,5 +1,6 @@
 // The state of the interface. This module knows nothing about the terminal.
 import ./field { column_at }
+import ./season { Season }
 import ./trip { Trip }
 
 // The afternoon passes only while driving. The log has the column that its close-up is on.
@@ -7,7 +8,9 @@ pub type Screen = briefing | driving | log(focus: Int)
 
 pub data App { seed: u32, trip: Trip, screen: Screen }
 
-pub fn App.new(seed: u32) -> App { App { seed, trip: Trip.new(seed), screen: :briefing } }
+pub fn App.new(seed: u32, season: Season) -> App {
+  App { seed, trip: Trip.new(seed, season), screen: :briefing }
+}
 
 pub fn App.open_log(edit self) {
   @screen = :log(@trip.field.deepest_rut() else column_at(@trip.rover.x))
@@ -21,4 +24,6 @@ pub fn App.scroll_log(edit self, columns: Int) {
 }
 
 // Starts a new afternoon on untouched sand.
-pub fn App.start_over(edit self, seed: u32) { self = App { ..App.new(seed), screen: :driving } }
+pub fn App.start_over(edit self, seed: u32) {
+  self = App { ..App.new(seed, @trip.season), screen: :driving }
+}

@@ -5,10 +5,9 @@ import ./dashboard { bold, dim, plain }
 import ./ground { Ground }
 import ./hole { rocking_throttle }
 import ./landscape { color_of, mark_of }
+import ./season { Season }
 
 const story: List<Text> = [
-  "Cross the dunes to the sunny ridge before night falls. You have four minutes.",
-  "",
   "A pair of wheels that pulls harder than it grips will spin, and dig itself in.",
   "Ease off when a gauge turns yellow. If one pair is on soft ground, switch it",
   "off, and the others get its power. But once you're dug in, ignore the gauges",
@@ -27,7 +26,7 @@ const keys = [
   ("?", "pause on this page"),
 ]
 
-pub fn show(seed: u32) {
+pub fn show(seed: u32, season: Season) {
   ui.canvas((edit frame) => {
     (left, top) = (max((frame.columns - 78) / 2, 0), max((frame.rows - 21) / 2, 0))
     title = Style { color: color_of(:sand).color(), bold: true }
@@ -35,7 +34,11 @@ pub fn show(seed: u32) {
       Run { text: "SIX WHEELS IN SOFT SAND", style: title },
       dim("   field {seed}"),
     ])
-    for row, line in story { frame.put(left, top + 2 + row, line, Style {}) }
+    frame.put_row(left, top + 2, [
+      plain("Cross the dunes to the sunny ridge before night falls. You have {season.in_words}."),
+    ])
+    frame.put_row(left, top + 3, [plain("It's {season.name}, and dark at {season.dark_at()}.")])
+    for row, line in story { frame.put(left, top + 5 + row, line, Style {}) }
 
     frame.put_row(left, top + 12, [dim("Keys".pad_end(40) + "Ground, and its grip for the load")])
     for row, (key, action) in keys {

@@ -8,7 +8,7 @@ import ./dunes { goal, start }
 import ./landscape { color_of }
 import ./scene { driving_color, idle_color, spinning_color, state_color }
 import ./suspension { Pair }
-import ./trip { Trip, afternoon_ticks }
+import ./trip { Trip }
 import ./units { meter }
 
 // A full gauge stands for this many newtons.
@@ -36,8 +36,8 @@ pub fn header(trip: Trip) {
       1,
       0,
       [bold("{trip.clock()} ")]
-        + track(trip.ticks, afternoon_ticks, length, warning)
-        + [dim(" dark at 18:00"), bold("  {to_go} ")]
+        + track(trip.ticks, trip.season.afternoon_ticks(), length, warning)
+        + [dim(" dark at {trip.season.dark_at()}"), bold("  {to_go} ")]
         + track(trip.rover.x - start, goal - start, length, Style { color: driving_color.color() })
         + [dim(" to the ridge")],
     )

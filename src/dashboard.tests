@@ -1,6 +1,7 @@
 import ./controls { Controls }
 import ./field { column_at }
 import ./pilots { hold }
+import ./season { Season }
 import ./suspension { Stance }
 
 fn gauge_text(pull: Int, grip: Int) -> Text { gauge(pull, grip, 12).map(run => run.text).join("") }
@@ -53,7 +54,7 @@ fn rows_of(trip: Trip) -> List<Text> {
 }
 
 test "three pairs on three kinds of ground each have their own panel" {
-  var trip = Trip.new(7)
+  var trip = Trip.new(7, :autumn)
   while trip.rover.x < 9_500_000 { hold(edit trip, Controls { throttle: 4 }, 20ms) }
   hold(edit trip, Controls { throttle: 10, powered: [false, false, true] }, 1200ms)
   trip.controls = Controls { throttle: -3, powered: [true, false, true] }
@@ -72,7 +73,7 @@ test "each panel shows its own pair's state, load, ground, pull and grip" (
   seed: u32,
   moves: Moves,
 ) {
-  var trip = Trip.new(seed)
+  var trip = Trip.new(seed, :autumn)
   hold(edit trip, Controls { throttle: 5 }, 5s)
   for controls in moves { hold(edit trip, controls, 2s) }
 
@@ -96,15 +97,22 @@ test "each panel shows its own pair's state, load, ground, pull and grip" (
 }
 
 test "the header tracks the daylight and the way to the ridge" {
-  var trip = Trip.new(7)
+  var trip = Trip.new(7, :autumn)
   hold(edit trip, Controls { throttle: 5 }, 30s)
   hold(edit trip, Controls {}, 90s)
   expect rows_of(trip)[0]
     == " 15:00 ━━━━━━━━━────────── dark at 18:00   96 m ━━━──────────────── to the ridge"
 }
 
+test "the daylight's track is half full halfway through any afternoon" {
+  (season, time) = each((Season.summer, 180s), (Season.winter, 90s))
+  var trip = Trip.new(7, season)
+  hold(edit trip, Controls {}, time)
+  expect rows_of(trip)[0].contains(" ━━━━━━━━━────────── dark at")
+}
+
 test "each panel's state has its own color" {
-  var trip = Trip.new(7), frame = Frame.new((30, 3))
+  var trip = Trip.new(7, :autumn), frame = Frame.new((30, 3))
   hold(edit trip, Controls { throttle: 10, powered: [false, false, true] }, 200ms)
   trip.controls.toggle(:middle)
   (pair, state, color) = each(
@@ -118,7 +126,7 @@ test "each panel's state has its own color" {
 }
 
 test "the speed has no sign in reverse" {
-  var trip = Trip.new(7)
+  var trip = Trip.new(7, :autumn)
   hold(edit trip, Controls { throttle: -5 }, 1s)
   speed = (F64(-trip.rover.speed) / 1e6).to_fixed(2)
   expect trip.rover.speed < 0 and rows_of(trip)[4].ends_with(" {speed} m/s")

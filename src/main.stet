@@ -1,4 +1,4 @@
-// six-wheels [--field NUMBER]
+// six-wheels [--field NUMBER] [--season SEASON]
 //
 // Runs the game on the terminal until the player quits.
 import cli
@@ -7,14 +7,16 @@ import screen_io { ScreenIo }
 import terminal
 import extra/term_ui as ui
 import ./app { App }
+import ./season { Season }
 import ./view
 
 // Drive a rover across the dunes to a sunny ridge before nightfall.
 data Options {
-  field: u32?,  // which field of dunes to cross (one is picked at random otherwise)
+  field: u32?,               // which field of dunes to cross (one is picked at random otherwise)
+  season: Season = :summer,  // how long the afternoon lasts: six, four or three minutes
 }
 
-Options is cli.Cli { field as "--field NUMBER" }
+Options is cli.Cli { field as "--field NUMBER", season as "--season SEASON" }
 
 // A field that's picked at random has a number that's short enough to remember.
 const random_fields = 10_000
@@ -37,7 +39,7 @@ fn run_on_screen(edit app: App) -> ui.Ending {
 
 fn main() -> u8 {
   options = cli.read<Options>("six-wheels") catch e { return cli.report(e) }
-  var app = App.new(options.field else u32(Random.below(random_fields)))
+  var app = App.new(options.field else u32(Random.below(random_fields)), options.season)
   ending = run_on_screen(edit app) catch e {
     return io.report(1, "six-wheels: can't use the terminal: {e}")
   }

@@ -2,6 +2,7 @@
 import sockets { FakeSignals }
 import system { FakeEnv, FakeLog, FakeStdin, FakeStdout }
 import unix { FakeTerminal }
+import extra/tui
 
 with Env = FakeEnv.new(),
   Log = FakeLog.new(),
@@ -9,6 +10,13 @@ with Env = FakeEnv.new(),
   Stdin = FakeStdin { input: [], stays_open: true },
   Stdout, Console = FakeStdout.new(),
   Terminal = FakeTerminal.new()
+
+// What was on the terminal just before the game put it back.
+fn last_screen() -> Text {
+  var pane = tui.Pane.new(80, 24, 0)
+  _ = pane.push(Stdout.out.cut_bytes("\x1b[?1049l").0)
+  pane.frame(0).text()
+}
 
 test "q quits, and the terminal is put back" {
   // If the q were lost, the program would rightly keep running.
@@ -47,4 +55,17 @@ test "--field chooses the field" {
 test "a field that's out of range is refused" {
   Env.arguments = ["--field", each("-1", "4294967296", "dunes")]
   expect main() == 2
+}
+
+test "the game starts in summer, unless --season names another" {
+  run_as_written()
+  (arguments, season) = each(("--field 7", "summer"), ("--season winter", "winter"))
+  Env.arguments = arguments.words().map(word => "{word}")
+  Stdin.after(1s, "q")
+  expect main() == 0 and last_screen().contains("It's {season}")
+}
+
+test "any other season is refused before the screen is taken over" {
+  Env.arguments = ["--season", each("spring", "sum", "")]
+  expect main() == 2 and Stdout.out.is_empty() and not Terminal.has_set_mode
 }

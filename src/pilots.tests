@@ -1,6 +1,7 @@
 // Drivers for the tests. They know only what the dashboard shows a player.
 import ./advice { advise }
 import ./controls { Controls, Throttle, full_throttle }
+import ./season { Season }
 import ./suspension { Pair }
 import ./trip { Trip }
 import ./units { ticks_per_second }
@@ -66,8 +67,8 @@ pub fn hold(edit trip: Trip, controls: Controls, time: Duration) {
 }
 
 // Drives to the end of the run, and looks at the controls twice a second.
-pub fn drive(seed: u32, pilot: fn(Trip) -> Controls) -> Trip {
-  var trip = Trip.new(seed)
+pub fn drive(seed: u32, season: Season, pilot: fn(Trip) -> Controls) -> Trip {
+  var trip = Trip.new(seed, season)
   while trip.outcome() is none { hold(edit trip, pilot(trip), 500ms) }
   trip
 }

@@ -6,7 +6,7 @@ import ./landscape { color_of, column_near, height_at, mark_of }
 import ./picture { Picture, Rgb, rgb }
 import ./rover { end_margin }
 import ./suspension { Pair, Stance, per_pair, pivot_height, wheel_radius, wheel_spacing }
-import ./trip { Trip, afternoon_ticks }
+import ./trip { Trip }
 import ./units { slope_scale }
 import ./wheel { Wheel }
 
@@ -26,7 +26,7 @@ pub const idle_color = rgb(128, 128, 138)
 pub fn draw(edit frame: Frame, trip: Trip) {
   var picture = Picture.new(frame.columns, max(frame.rows - 1, 0))
   hubs = hubs_of(trip)
-  hour = F64(trip.ticks) / F64(afternoon_ticks)
+  hour = F64(trip.ticks) / F64(trip.season.afternoon_ticks())
 
   // The camera ignores the ruts, so that the rover is seen to sink, and it looks a little ahead.
   level = [-1.0, 0.0, 1.0, 2.0].sum(ahead => {

@@ -1,9 +1,11 @@
+import extra/tui { Run }
 import ./controls { Controls }
 import ./pilots { hold }
+import ./season { Season }
 
 // Only the front pair is on, and it has spun for long enough to churn the crust.
 fn spinning_front(throttle: Int) -> Trip {
-  var trip = Trip.new(7)
+  var trip = Trip.new(7, :autumn)
   hold(edit trip, Controls { throttle, powered: [false, false, true] }, 1500ms)
   trip
 }
@@ -38,7 +40,7 @@ test "each hub has its own pair's color" {
 }
 
 test "only the pair that digs sinks and throws a spray" {
-  var trip = Trip.new(7), frame = Frame.new((80, 17))
+  var trip = Trip.new(7, :autumn), frame = Frame.new((80, 17))
   hold(edit trip, Controls { throttle: 10, powered: [false, false, true] }, 10s)
   [rear, middle, front] = hubs_of(trip)
   expect front.y < middle.y - 0.05 and front.y < rear.y - 0.05
@@ -61,11 +63,24 @@ test "the spray flies the way that the sand is thrown" {
 }
 
 test "the row below the scene marks the ground under each pair" {
-  var trip = Trip.new(7), frame = Frame.new((80, 17))
+  var trip = Trip.new(7, :autumn), frame = Frame.new((80, 17))
   while trip.rover.x < 9_500_000 { hold(edit trip, Controls { throttle: 4 }, 20ms) }
   hold(edit trip, Controls { throttle: 10, powered: [false, false, true] }, 1200ms)
   draw(edit frame, trip)
 
   marks = frame.text().lines()[16].char_list()
   expect [marks[14], marks[26], marks[38]] == ['=', '·', 'x']
+}
+
+fn parked_scene(season: Season, time: Duration) -> List<List<Run>> {
+  var trip = Trip.new(7, season), frame = Frame.new((80, 17))
+  hold(edit trip, Controls {}, time)
+  draw(edit frame, trip)
+  frame.runs()
+}
+
+test "the sky darkens with the season's own afternoon" {
+  expect parked_scene(:summer, 6m) == parked_scene(:winter, 3m)
+  expect parked_scene(:summer, 3m) == parked_scene(:autumn, 2m)
+  expect parked_scene(:summer, 3m) != parked_scene(:winter, 3m)
 }

@@ -4,41 +4,40 @@ import ./dunes { goal, start }
 import ./field { Field, follows_from, is_undisturbed }
 import ./hole { Hole, hole_after }
 import ./rover { Rover }
+import ./season { Season, clock_at }
 import ./units { ticks_per_second }
 
-// The afternoon lasts four minutes of play.
-pub const afternoon_ticks = 4 * 60 * ticks_per_second
-
-// The briefing and README.md give these figures.
-claim afternoon_ticks == 240 * ticks_per_second and goal - start == 116_000_000
-
-const noon = 12 * 60
-const afternoon_minutes = 6 * 60
+// README.md gives this distance, and its times count on this many ticks.
+claim goal - start == 116_000_000 and ticks_per_second == 50
 
 pub type Outcome = arrived | nightfall
 
 pub type Trip {
+  pub readonly season: Season,
   pub readonly field: Field,
   pub readonly rover: Rover,
   pub readonly ticks: Size = 0,
   pub readonly hole: Hole? = none,
   pub controls: Controls = Controls {},
 }
-  claim @ticks <= afternoon_ticks
+  claim @ticks <= @season.afternoon_ticks()
+  // Nothing buys a run more daylight than it began with.
+  claim every method { @season == old @season and @ticks >= old @ticks }
 
-pub fn Trip.new(seed: u32) -> Trip {
-  claim result.ticks == 0 and result.outcome() is none
+pub fn Trip.new(seed: u32, season: Season) -> Trip {
+  claim result.season == season and result.ticks == 0 and result.outcome() is none
   claim result.rover == Rover.new(start) and result.hole is none
 
-  Trip { field: dunes.generate(seed), rover: Rover.new(start) }
+  Trip { season, field: dunes.generate(seed), rover: Rover.new(start) }
 }
 
 // How the run ended, or none while it's going on. Reaching the ridge on the last tick counts.
 pub fn Trip.outcome(self) -> Outcome? {
   claim (result == :arrived) == (@rover.x >= goal)
-  claim (result is none) == (@rover.x < goal and @ticks < afternoon_ticks)
+  claim (result is none) == (@rover.x < goal and @ticks < @season.afternoon_ticks())
 
-  if @rover.x >= goal { :arrived } else if @ticks == afternoon_ticks { :nightfall } else { none }
+  if @rover.x >= goal { return :arrived }
+  if @ticks == @season.afternoon_ticks() { :nightfall } else { none }
 }
 
 // The rover and the field after one step of the rover. This is for claims, which can't edit.
@@ -84,9 +83,6 @@ pub fn Trip.step(edit self) {
 }
 
 // The local time on Mars.
-pub fn Trip.clock(self) -> Text {
-  minutes = noon + afternoon_minutes * @ticks / afternoon_ticks
-  "{minutes / 60}:{(minutes % 60).zero_pad(2)}"
-}
+pub fn Trip.clock(self) -> Text { clock_at(@ticks) }
 
 pub fn Trip.distance_left(self) -> Int { max(goal - @rover.x, 0) }

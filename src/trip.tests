@@ -9,27 +9,31 @@ import ./pilots {
 import ./suspension { Pair, per_pair }
 import ./units { meter }
 
-test "a careful driver reaches the ridge with an hour to spare" (seed: u32) {
-  trip = drive(seed, now => careful_controls(now, pair_choices))
-  expect trip.outcome() == :arrived and trip.ticks < afternoon_ticks * 5 / 6
+test "a careful driver reaches the ridge in every season" (seed: u32) {
+  for season in Season.all {
+    trip = drive(seed, season, now => careful_controls(now, pair_choices))
+    expect trip.outcome() == :arrived and trip.ticks <= 180 * ticks_per_second
+  }
 }
 
-test "flooring it ends in a hole at nightfall" (seed: u32) {
-  trip = drive(seed, _ => Controls { throttle: 10 })
-  expect trip.outcome() == :nightfall and trip.clock() == "18:00" and trip.rover.x < 30 * meter
+test "flooring it ends in a hole at nightfall, in every season" (seed: u32) {
+  for (season, dark) in [(Season.summer, "21:00"), (:autumn, "18:00"), (:winter, "16:30")] {
+    trip = drive(seed, season, _ => Controls { throttle: 10 })
+    expect trip.outcome() == :nightfall and trip.clock() == dark and trip.rover.x < 30 * meter
+  }
 }
 
 test "no steady throttle crosses the field, and nor does care that never shifts the power" {
   seed = u32(each(1..=3))
   for throttle in 1..=10 {
-    expect drive(seed, _ => Controls { throttle }).outcome() == :nightfall
+    expect drive(seed, :autumn, _ => Controls { throttle }).outcome() == :nightfall
   }
 
-  expect drive(seed, now => careful_controls(now, [every_pair])).outcome() == :nightfall
+  expect drive(seed, :autumn, now => careful_controls(now, [every_pair])).outcome() == :nightfall
 }
 
 test "the rover can pull away without spinning from anywhere on a fresh field" (seed: u32) {
-  var trip = Trip.new(seed)
+  var trip = Trip.new(seed, :autumn)
   for x in start..goal by column_width {
     (trip.rover, trip.ticks) = (Rover.new(x), 0)
     hold(edit trip, careful_controls(trip, pair_choices), 20ms)
@@ -55,7 +59,7 @@ fn rocks_free(take trip: Trip, pilot: fn(Trip) -> Controls) -> Bool {
 }
 
 test "wherever the rover digs in, rocking gets it out, by momentum or by shifting the power" {
-  fresh = Trip.new(u32(each(1..=3)))
+  fresh = Trip.new(u32(each(1..=3)), :autumn)
   for x in start..goal by meter {
     var trip = Trip { ..fresh, rover: Rover.new(x) }
     hold(edit trip, Controls { throttle: 10 }, 4s)
@@ -118,13 +122,13 @@ fn dig_in(edit trip: Trip, powered: [Bool; 3]) {
 }
 
 test "the advice on the screen frees a rover that dug in with a pair switched off" {
-  var trip = Trip.new(42)
+  var trip = Trip.new(42, :autumn)
   dig_in(edit trip, [true, true, false])
   expect rocks_free_as_told(trip)
 }
 
 test "the advice on the screen frees a rover that has only just dug in" {
-  var trip = Trip.new(42)
+  var trip = Trip.new(42, :autumn)
   dig_in(edit trip, every_pair)
   expect rocks_free_as_told(trip)
 }
@@ -134,7 +138,7 @@ test "doing what the screen says gets out of most traps, whichever pairs dug the
   (powered, time) = (each(pair_choices), each(4s, 20s))
   var traps = List<Trip>()
   for seed in 1..=4 {
-    fresh = Trip.new(u32(seed))
+    fresh = Trip.new(u32(seed), :autumn)
     for x in start..goal by 2 * meter {
       var trip = Trip { ..fresh, rover: Rover.new(x) }
       hold(edit trip, Controls { throttle: 10, powered }, time)
@@ -150,7 +154,7 @@ test "in a hole, the line asks for what's missing, waits for its key, and never 
   seed: u32,
 ) {
   var rng = random.new(seed)
-  fresh = Trip.new(seed)
+  fresh = Trip.new(seed, :autumn)
   for digging in Digging.all {
     var trip = trapped(fresh, rng.between(start, goal - meter), legs_of(digging, edit rng))
     spot = trip.hole?.spot else continue
@@ -199,7 +203,7 @@ fn rocks_free_by_the_book(take trip: Trip) -> Bool {
 
 // The deepest traps are on climbs of crust, such as on field 4 from 24 m and field 42 from 46 m.
 test "rocking by the book gets out of a trap that was dug for 20 seconds" {
-  fresh = Trip.new(u32(each(4, 42)))
+  fresh = Trip.new(u32(each(4, 42)), :autumn)
   for x in start..goal by meter {
     expect rocks_free_by_the_book(trapped(fresh, x, [(Controls { throttle: 10 }, 20s)]))
   }
@@ -207,7 +211,7 @@ test "rocking by the book gets out of a trap that was dug for 20 seconds" {
 
 test "a deep trap holds against any steady throttle, and against care without rocking" {
   (seed, x) = each((u32(4), 24 * meter), (u32(42), 46 * meter))
-  var escape = Escape.new(trapped(Trip.new(seed), x, [(Controls { throttle: 10 }, 20s)]))
+  var escape = Escape.new(trapped(Trip.new(seed, :autumn), x, [(Controls { throttle: 10 }, 20s)]))
   throttle = each(0..=10)
   while not escape.is_over() {
     escape.charge(if throttle == 0 { none } else { throttle })
@@ -255,7 +259,7 @@ fn legs_of(digging: Digging, edit rng: random.Rng) -> List<(Controls, Duration)>
 
 test "however a trap was dug, and on any field, some way of rocking gets out" (seed: u32) {
   var rng = random.new(seed)
-  fresh = Trip.new(seed)
+  fresh = Trip.new(seed, :autumn)
   for digging in Digging.all {
     for _ in 0..4 {
       x = rng.between(start, goal - meter)
@@ -267,7 +271,7 @@ test "however a trap was dug, and on any field, some way of rocking gets out" (s
 // These were the hardest to leave, of every meter of 300 fields.
 test "some way of rocking gets out of the worst traps" {
   (seed, from, time) = each((30, 24, 20s), (60, 38, 20s), (159, 53, 20s), (58, 50, 60s))
-  fresh = Trip.new(u32(seed))
+  fresh = Trip.new(u32(seed), :autumn)
   expect can_rock_free(trapped(fresh, from * meter, [(Controls { throttle: 10 }, time)]))
 }
 
@@ -282,7 +286,11 @@ fn is_digging(trip: Trip) -> Bool {
 
 test "whatever I do, the line is about getting out for just as long as I'm in a hole" (seed: u32) {
   var rng = random.new(seed), spot: Int? = none
-  var trip = Trip { ..Trip.new(seed), rover: Rover.new(rng.between(start, goal - 10 * meter)) }
+  var trip = Trip {
+    ..Trip.new(seed, :autumn),
+    rover: Rover.new(rng.between(start, goal - 10 * meter)),
+  }
+
   while trip.outcome() is none {
     trip.controls = Controls { throttle: rng.between(-10, 10) }
     if rng.chance(0.3) { trip.controls.powered = per_pair(_ => rng.chance(0.5)) }
@@ -305,7 +313,7 @@ test "whatever I do, the line is about getting out for just as long as I'm in a 
 
 test "a rover that's getting nowhere is never left without advice" (seed: u32) {
   var rng = random.new(seed)
-  fresh = Trip.new(seed)
+  fresh = Trip.new(seed, :autumn)
   for x in start..goal by meter {
     var trip = Trip { ..fresh, rover: Rover.new(x) }
     powered = pair_choices[rng.below(pair_choices.size)]
@@ -324,7 +332,7 @@ test "a rover that's getting nowhere is never left without advice" (seed: u32) {
 }
 
 test "the run and the sand are the same as with no advice at all" (seed: u32) {
-  var rng = random.new(seed), trip = Trip.new(seed)
+  var rng = random.new(seed), trip = Trip.new(seed, :autumn)
   var rover = copy trip.rover, field = copy trip.field
   while trip.outcome() is none {
     controls = if is_told_to_rock(trip) {
@@ -343,14 +351,14 @@ test "the run and the sand are the same as with no advice at all" (seed: u32) {
 }
 
 test "a run that's over stays as it ended" {
-  var trip = drive(1, now => careful_controls(now, pair_choices))
+  var trip = drive(1, :autumn, now => careful_controls(now, pair_choices))
   ended = (trip.rover, trip.ticks, sand_in(trip.field))
   hold(edit trip, Controls { throttle: -10 }, 5m)
   expect trip.outcome() == :arrived and (trip.rover, trip.ticks, sand_in(trip.field)) == ended
 }
 
 test "wild driving keeps all the sand" (seed: u32, moves: List<Controls>) {
-  var trip = Trip.new(seed)
+  var trip = Trip.new(seed, :autumn)
   sand = sand_in(trip.field).sum()
   for controls in moves { hold(edit trip, controls, 3s) }
   expect sand_in(trip.field).sum() == sand
@@ -359,7 +367,7 @@ test "wild driving keeps all the sand" (seed: u32, moves: List<Controls>) {
 test "a whole afternoon of thrashing, anywhere on the field, keeps the sand and its scars" (
   seed: u32,
 ) {
-  var rng = random.new(seed), trip = Trip.new(seed)
+  var rng = random.new(seed), trip = Trip.new(seed, :autumn)
   trip.rover = Rover.new(rng.between(start, goal - meter))
   sand = sand_in(trip.field).sum()
   while trip.outcome() is none {
@@ -375,9 +383,22 @@ test "a whole afternoon of thrashing, anywhere on the field, keeps the sand and 
   }
 }
 
-test "the clock runs from noon" {
-  var trip = Trip.new(1)
+test "the clock runs from noon, at the same pace in every season" {
+  var trip = Trip.new(1, each(Season.all))
   expect trip.clock() == "12:00" and trip.distance_left() == 116 * meter
   hold(edit trip, Controls {}, 1m)
   expect trip.clock() == "13:30" and trip.outcome() is none
+}
+
+test "the same controls give the same rover, sand and advice in every season" (seed: u32) {
+  var rng = random.new(seed), trips = Season.all.map(season => Trip.new(seed, season))
+  while trips.all(trip => trip.outcome() is none) {
+    powered = pair_choices[rng.below(pair_choices.size)]
+    controls = Controls { throttle: rng.between(-6, 10), powered }
+    for edit trip in trips { hold(edit trip, controls, 2s) }
+    for trip in trips {
+      expect trip.rover == trips[0].rover and trip.field == trips[0].field
+      expect advise(trip) == advise(trips[0])
+    }
+  }
 }

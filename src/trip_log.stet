@@ -27,7 +27,8 @@ const least_relief = 20
 // `focus` is the column in the middle of the close-up.
 pub fn show(trip: Trip, seed: u32, focus: Int) {
   ui.canvas(height: :fixed(7), (edit frame) => {
-    frame.put_row(1, 0, [bold("Trip log, field {seed}. "), plain(headline(trip))])
+    title = "Trip log, field {seed}, in {trip.season.name}. "
+    frame.put_row(1, 0, [bold(title), plain(headline(trip))])
     draw_distances(edit frame, trip)
   })
 

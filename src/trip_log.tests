@@ -22,7 +22,7 @@ test meters {
 }
 
 test "a clean drive turns each wheel by just the distance" {
-  var trip = Trip.new(1)
+  var trip = Trip.new(1, :autumn)
   hold(edit trip, Controls { throttle: 4 }, 6s)
   log = log_of(trip)
 
@@ -33,7 +33,7 @@ test "a clean drive turns each wheel by just the distance" {
 }
 
 test "a trap shows as wasted turns and churned ground" {
-  var trip = Trip.new(1)
+  var trip = Trip.new(1, :autumn)
   hold(edit trip, Controls { throttle: 10 }, 4m)
   log = log_of(trip)
   expect log.contains("Night fell") and log.contains("Deepest rut") and log.contains("xR")
@@ -71,7 +71,7 @@ fn gives_length(row: Str, length: Int) -> Bool {
 
 // Drives `legs`, and compares the log with a tally of its own, which reads neither odometer.
 fn expect_true_log(legs: [(Controls, Duration)]) {
-  var trip = Trip.new(7), traveled = 0, rims = [0; 3]
+  var trip = Trip.new(7, :autumn), traveled = 0, rims = [0; 3]
   for (controls, time) in legs {
     for _ in 0..time.ms() / 20 {
       from = trip.rover.x
@@ -105,7 +105,7 @@ test "the log agrees with a tally of any drive" (moves: Moves) {
 }
 
 fn after_mixed_drive() -> Trip {
-  var trip = Trip.new(7)
+  var trip = Trip.new(7, :autumn)
   for (controls, time) in mixed_drive { hold(edit trip, controls, time) }
   trip
 }
@@ -114,7 +114,7 @@ test "each pair has its own bar, and the distance includes backing up" {
   trip = after_mixed_drive()
   expect 3_700_000 <= trip.rover.x - start < 3_800_000
   expect log_of(trip).lines()[..6].map(line => "{line.trim_end()}") == [
-    " Trip log, field 1. It's 12:36, with 112.3 m to go.",
+    " Trip log, field 1, in autumn. It's 12:36, with 112.3 m to go.",
     "",
     " Traveled               12.2 m  ▆▆▆▆▆▆▆▆▆▆▆▆▆▆▆",
     " rear     6.5 turns =   12.2 m  ▆▆▆▆▆▆▆▆▆▆▆▆▆▆▆              0% spun away",
@@ -160,11 +160,11 @@ test "the summary counts ground that has been leveled again as churned" {
 }
 
 test "the headline says how the run ended" {
-  var parked = Trip.new(1)
+  var parked = Trip.new(1, :autumn)
   hold(edit parked, Controls {}, 4m)
   expect headline(parked) == "Night fell with 116.0 m to go."
 
-  won = drive(1, now => careful_controls(now, pair_choices))
+  won = drive(1, :autumn, now => careful_controls(now, pair_choices))
   expect headline(won) == "You reached the sunny ridge at {won.clock()}!"
   expect won.rover.x > goal and won.distance_left() == 0
 }

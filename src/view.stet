@@ -28,7 +28,7 @@ pub fn show(edit app: App) {
 }
 
 fn briefing_screen(edit app: App) {
-  briefing.show(app.seed)
+  briefing.show(app.seed, app.trip.season)
   key_line([("enter", "drive"), ("q", "quit")])
   resume_keys: List<Key> = [:enter, :escape, :char(' '), :char('?'), :char('p')]
   if resume_keys.any(key => ui.is_pressed(key)) { app.screen = :driving }

@@ -2,6 +2,7 @@
 import ./dunes { start }
 import ./ground { Ground }
 import ./pilots { careful_controls, drive, hold, pair_choices }
+import ./season { Season }
 import ./trip { Trip }
 import ./units { meter, millimeter }
 
@@ -12,7 +13,7 @@ type Game { app: App, session: ui.Session }
 
 // A game that has got past the briefing.
 fn Game.new(size: (Int, Int) = (80, 24), seed: u32 = 7) -> Game {
-  var game = Game { app: App.new(seed), session: ui.Session.new(size) }
+  var game = Game { app: App.new(seed, :autumn), session: ui.Session.new(size) }
   game.press("\r")
   game
 }
@@ -34,7 +35,7 @@ fn Game.wait(edit self, time: Duration) {
 }
 
 test "the briefing comes first, and no time passes while it's open" {
-  var game = Game { app: App.new(7), session: ui.Session.new((80, 24)) }
+  var game = Game { app: App.new(7, :autumn), session: ui.Session.new((80, 24)) }
   game.wait(1s)
   expect game.screen().contains("field 7") and game.screen().contains("~~~ soft drift   28%")
   game.press("\r")
@@ -42,6 +43,21 @@ test "the briefing comes first, and no time passes while it's open" {
   game.press("?")
   game.wait(1s)
   expect game.app.screen is :briefing and game.app.trip.ticks == 10
+}
+
+test "the briefing, the header and the log follow the season" {
+  (season, length, dark) = each(
+    (Season.summer, "six", "21:00"),
+    (Season.autumn, "four", "18:00"),
+    (Season.winter, "three", "16:30"),
+  )
+  var game = Game { app: App.new(7, season), session: ui.Session.new((80, 24)) }
+  expect game.screen().contains("You have {length} minutes.")
+  expect game.screen().contains("It's {season.name}, and dark at {dark}.")
+  game.press("\r")
+  expect game.screen().contains("dark at {dark}")
+  game.press("l")
+  expect game.screen().contains("Trip log, field 7, in {season.name}.")
 }
 
 test "the help fits in 80 by 24, with the way out of the harder holes" {
@@ -331,11 +347,11 @@ test "after nightfall, no key but t or n starts the rover again" {
 
 test "the end of a run opens the log, from which it can't be resumed" {
   var game = Game.new()
-  game.app.trip = drive(7, now => careful_controls(now, pair_choices))
+  game.app.trip = drive(7, :autumn, now => careful_controls(now, pair_choices))
   expect game.screen().contains("You reached the sunny ridge")
   game.wait(4s)
   game.press("l")
-  expect game.screen().contains("Trip log, field 7. You reached the sunny ridge")
+  expect game.screen().contains("Trip log, field 7, in autumn. You reached the sunny ridge")
 }
 
 test "the log starts the same field afresh, or the next one" {
@@ -344,7 +360,9 @@ test "the log starts the same field afresh, or the next one" {
   game.press("dddddddddd")
   game.wait(200ms)
   game.press("l{key}")
-  expect game.app.trip == Trip.new(seed) and game.app.seed == seed and game.app.screen is :driving
+  expect game.app.trip == Trip.new(seed, :autumn)
+    and game.app.seed == seed
+    and game.app.screen is :driving
 }
 
 test "it draws at any size" {
