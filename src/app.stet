@@ -3,8 +3,9 @@ import ./field { column_at }
 import ./season { Season }
 import ./trip { Trip }
 
-// The afternoon passes only while driving. The log has the column that its close-up is on.
-pub type Screen = briefing | driving | log(focus: Int)
+// The afternoon passes only while driving. The briefing comes before the first run, and the help is
+// the same page during one. The log has the column that its close-up is on.
+pub type Screen = briefing | help | driving | log(focus: Int)
 
 pub data App { seed: u32, trip: Trip, screen: Screen }
 
@@ -24,6 +25,6 @@ pub fn App.scroll_log(edit self, columns: Int) {
 }
 
 // Starts a new afternoon on untouched sand.
-pub fn App.start_over(edit self, seed: u32) {
-  self = App { ..App.new(seed, @trip.season), screen: :driving }
+pub fn App.start_over(edit self, seed: u32, season: Season) {
+  self = App { ..App.new(seed, season), screen: :driving }
 }

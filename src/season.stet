@@ -25,6 +25,12 @@ pub fn Season.afternoon_ticks(self) -> Int {
   @minutes * 60 * ticks_per_second
 }
 
+pub table Season.next(self) -> Season {
+  :summer => :autumn
+  :autumn => :winter
+  :winter => :summer
+}
+
 // The local time on Mars, this long after noon.
 pub fn clock_at(ticks: Int) -> Text {
   minutes = noon + clock_pace * ticks / (60 * ticks_per_second)

@@ -6,6 +6,7 @@ import ./briefing
 import ./controls { Controls }
 import ./dashboard { bold, key_line }
 import ./scene
+import ./trip { Trip }
 import ./trip_log
 import ./units { ticks_per_second }
 
@@ -20,6 +21,7 @@ const scroll_step = 20
 pub fn show(edit app: App) {
   match app.screen {
     :briefing => briefing_screen(edit app)
+    :help => help_screen(edit app)
     :driving => driving_screen(edit app)
     :log(focus) => log_screen(edit app, focus)
   }
@@ -29,9 +31,20 @@ pub fn show(edit app: App) {
 
 fn briefing_screen(edit app: App) {
   briefing.show(app.seed, app.trip.season)
+  key_line([("enter", "drive"), ("s", "season"), ("q", "quit")])
+  if is_page_closed() { app.screen = :driving }
+  if is_typed('s') { app.trip = Trip.new(app.seed, app.trip.season.next()) }
+}
+
+fn help_screen(edit app: App) {
+  briefing.show(app.seed, app.trip.season)
   key_line([("enter", "drive"), ("q", "quit")])
-  resume_keys: List<Key> = [:enter, :escape, :char(' '), :char('?'), :char('p')]
-  if resume_keys.any(key => ui.is_pressed(key)) { app.screen = :driving }
+  if is_page_closed() { app.screen = :driving }
+}
+
+fn is_page_closed() -> Bool {
+  keys: List<Key> = [:enter, :escape, :char(' '), :char('?'), :char('p')]
+  keys.any(key => ui.is_pressed(key))
 }
 
 fn driving_screen(edit app: App) {
@@ -63,7 +76,7 @@ fn driving_screen(edit app: App) {
   }
 
   if is_typed('l') { app.open_log() }
-  if ui.is_pressed(:char('?')) or is_typed('p') { app.screen = :briefing }
+  if ui.is_pressed(:char('?')) or is_typed('p') { app.screen = :help }
 }
 
 fn log_screen(edit app: App, focus: Int) {
@@ -72,6 +85,7 @@ fn log_screen(edit app: App, focus: Int) {
     ("←→", "look along"),
     ("t", "try again"),
     ("n", "next field"),
+    ("s", "season"),
     ("q", "quit"),
   ]
   if app.trip.outcome() is none {
@@ -82,8 +96,9 @@ fn log_screen(edit app: App, focus: Int) {
   key_line(keys)
   if ui.is_pressed(:right) or is_typed('d') { app.scroll_log(scroll_step) }
   if ui.is_pressed(:left) or is_typed('a') { app.scroll_log(-scroll_step) }
-  if is_typed('t') { app.start_over(app.seed) }
-  if is_typed('n') { app.start_over(app.seed +% 1) }
+  if is_typed('t') { app.start_over(app.seed, app.trip.season) }
+  if is_typed('n') { app.start_over(app.seed +% 1, app.trip.season) }
+  if is_typed('s') { app.start_over(app.seed, app.trip.season.next()) }
 }
 
 fn driving_keys(edit controls: Controls) {

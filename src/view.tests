@@ -3,7 +3,6 @@ import ./dunes { start }
 import ./ground { Ground }
 import ./pilots { careful_controls, drive, hold, pair_choices }
 import ./season { Season }
-import ./trip { Trip }
 import ./units { meter, millimeter }
 
 const right = "\x1b[C"
@@ -11,9 +10,14 @@ const left = "\x1b[D"
 
 type Game { app: App, session: ui.Session }
 
+// A game that's on the opening briefing.
+fn Game.open(seed: u32, season: Season = :summer, size: (Int, Int) = (80, 24)) -> Game {
+  Game { app: App.new(seed, season), session: ui.Session.new(size) }
+}
+
 // A game that has got past the briefing.
 fn Game.new(size: (Int, Int) = (80, 24), seed: u32 = 7) -> Game {
-  var game = Game { app: App.new(seed, :autumn), session: ui.Session.new(size) }
+  var game = Game.open(seed, :autumn, size)
   game.press("\r")
   game
 }
@@ -35,14 +39,14 @@ fn Game.wait(edit self, time: Duration) {
 }
 
 test "the briefing comes first, and no time passes while it's open" {
-  var game = Game { app: App.new(7, :autumn), session: ui.Session.new((80, 24)) }
+  var game = Game.open(7)
   game.wait(1s)
   expect game.screen().contains("field 7") and game.screen().contains("~~~ soft drift   28%")
   game.press("\r")
   game.wait(200ms)
   game.press("?")
   game.wait(1s)
-  expect game.app.screen is :briefing and game.app.trip.ticks == 10
+  expect game.app.screen is :help and game.app.trip.ticks == 10
 }
 
 test "the briefing, the header and the log follow the season" {
@@ -51,7 +55,7 @@ test "the briefing, the header and the log follow the season" {
     (Season.autumn, "four", "18:00"),
     (Season.winter, "three", "16:30"),
   )
-  var game = Game { app: App.new(7, season), session: ui.Session.new((80, 24)) }
+  var game = Game.open(7, season)
   expect game.screen().contains("You have {length} minutes.")
   expect game.screen().contains("It's {season.name}, and dark at {dark}.")
   game.press("\r")
@@ -304,7 +308,7 @@ test "the help pauses the run, which goes on with its ruts and controls as they 
   game.press(each("?", "p"))
   game.wait(200ms)
   game.press("d1")
-  expect game.app.screen is :briefing and paused.field.deepest_rut() is not none
+  expect game.app.screen is :help and paused.field.deepest_rut() is not none
   game.press(each("\r", " ", "?", "p"))
   expect game.app.screen is :driving and game.app.trip == paused
 }
@@ -325,7 +329,7 @@ test "the log opens on the deepest rut, and the arrows look along from there" {
   }
 }
 
-test "after nightfall, no key but t or n starts the rover again" {
+test "after nightfall, no key but t, n or s starts the rover again" {
   var game = Game.new((60, 14))
   for _ in 0..2 {
     hold(edit game.app.trip, Controls { throttle: 10 }, 4m)
@@ -365,6 +369,33 @@ test "the log starts the same field afresh, or the next one" {
     and game.app.screen is :driving
 }
 
+test "on the opening briefing, s goes round the seasons" {
+  var game = Game.open(7)
+  for season in ["autumn", "winter", "summer"] {
+    game.press(each("s", "S"))
+    expect game.screen().contains("It's {season}") and game.screen().contains("s season")
+  }
+}
+
+test "s does nothing during a run, and in the log it starts over in the next season" {
+  var game = Game.open(186)
+  game.press("ss\r")
+  game.press("s?s")
+  expect game.screen().contains("It's winter") and not game.screen().contains("s season")
+  game.press("\r")
+  hold(edit game.app.trip, Controls { throttle: 10 }, 179s)
+  game.press("s?s\r")
+  game.wait(960ms)
+  expect not game.screen().contains("Night fell")
+  game.wait(40ms)
+  expect game.screen().contains("Night fell") and game.screen().contains("16:30")
+
+  game.press("ls")
+  expect game.app.screen is :driving and game.app.trip == Trip.new(186, :summer)
+  game.press("ln")
+  expect game.app.trip == Trip.new(187, :summer)
+}
+
 test "it draws at any size" {
   var game = Game.new((each(0, 1, 30, 200), each(0, 1, 2, 9, 60)))
   game.press("dddddddddd")
@@ -375,6 +406,21 @@ test "it draws at any size" {
 
 // Each step draws the screen, so there aren't many.
 type Choices = List<u8> where it.size <= 60
+
+test "no key gives a run more daylight, except by starting another" (choices: Choices) {
+  var game = Game.new((40, 14))
+  hold(edit game.app.trip, Controls { throttle: 5 }, 1s)
+  for choice in choices {
+    var paused = copy game.app.trip
+    events = game.session.active_events()
+    game.session.send_event(events[choice % events.size])
+    _ = game.screen()
+    now = game.app.trip
+    paused.controls = now.controls
+    expect now == paused or now == Trip.new(game.app.seed, now.season)
+    game.wait(40ms)
+  }
+}
 
 test "any keys leave the game able to draw and to quit" (choices: Choices) {
   var game = Game.new((40, 14))
