@@ -5,6 +5,7 @@ import ./season { Season }
 import ./suspension { Pair }
 import ./trip { Trip }
 import ./units { ticks_per_second }
+import ./win { Win }
 
 pub const every_pair = [true, true, true]
 
@@ -71,4 +72,15 @@ pub fn drive(seed: u32, season: Season, pilot: fn(Trip) -> Controls) -> Trip {
   var trip = Trip.new(seed, season)
   while trip.outcome() is none { hold(edit trip, pilot(trip), 500ms) }
   trip
+}
+
+// On field 186, this gets across in 3:25.04.
+pub const steady = Controls { throttle: 5 }
+
+// A summer's win on field 186, which waits on the brakes for `delay` and then drives steady.
+pub fn late_win(delay: Duration) -> Win {
+  var trip = Trip.new(186, :summer)
+  hold(edit trip, Controls {}, delay)
+  hold(edit trip, steady, 206s)
+  Win.of(186, trip) else panic("it started too late")
 }

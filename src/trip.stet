@@ -3,6 +3,7 @@ import ./controls { Controls }
 import ./dunes { goal, start }
 import ./field { Field, follows_from, is_undisturbed }
 import ./hole { Hole, hole_after }
+import ./recording { Recording }
 import ./rover { Rover }
 import ./season { Season, clock_at }
 import ./units { ticks_per_second }
@@ -18,6 +19,7 @@ pub type Trip {
   pub readonly rover: Rover,
   pub readonly ticks: Size = 0,
   pub readonly hole: Hole? = none,
+  pub readonly recording: Recording = Recording.new(),
   pub controls: Controls = Controls {},
 }
   claim @ticks <= @season.afternoon_ticks()
@@ -58,6 +60,12 @@ pub fn Trip.step(edit self) {
     (@rover, @field) == after_step(old @rover, old @field, @controls)
   }
 
+  // Those controls are recorded for this tick, and the earlier ticks keep theirs.
+  claim if (old self).outcome() is none { @recording.controls_at(old @ticks) == @controls }
+  claim every tick in 0..old @ticks {
+    @recording.controls_at(tick) == (old @recording).controls_at(tick)
+  }
+
   // With no wheel spinning, every rut stays just as it is, whichever way the rover is going.
   claim if not @rover.is_spinning() {
     every index in 0..@field.columns.size { is_undisturbed(old @field, @field, index) }
@@ -77,6 +85,7 @@ pub fn Trip.step(edit self) {
   }
 
   if @outcome() is not none { return }
+  @recording.note(@ticks, @controls)
   @rover.step(edit @field, @controls)
   @hole = hole_after(@hole, @rover, @field, @controls)
   @ticks += 1

@@ -1,0 +1,28 @@
+import ./controls { Controls }
+import ./pilots { hold, late_win }
+
+test "only a run that has arrived is a win" {
+  var trip = Trip.new(186, :autumn)
+  hold(edit trip, Controls {}, 60s)
+  hold(edit trip, Controls { throttle: 5 }, each(0s, 100s, 180s))
+  expect Win.of(186, trip) is none
+}
+
+test "a win reads back as it was written, on its own field only" {
+  win = late_win(10s)
+  expect win.ticks == 10_752 and win.season is :summer
+  expect Win.decode(186, win.encode()) == win and Win.decode(187, win.encode()) is none
+}
+
+test "a win that's cut short, added to or changed in any bit can't be read" {
+  saved = late_win(10s).encode()
+  expect Win.decode(186, saved + [0]) is none
+  for index in 0..saved.size {
+    expect Win.decode(186, saved[..index]) is none
+    for bit in 0..8 {
+      var damaged = copy saved
+      damaged[index] ^= u8(1 << bit)
+      expect Win.decode(186, damaged) is none
+    }
+  }
+}
