@@ -77,9 +77,9 @@ pub fn drive(seed: u32, season: Season, pilot: fn(Trip) -> Controls) -> Trip {
 // On field 186, this gets across in 3:25.04.
 pub const steady = Controls { throttle: 5 }
 
-// A summer's win on field 186, which waits on the brakes for `delay` and then drives steady.
-pub fn late_win(delay: Duration) -> Win {
-  var trip = Trip.new(186, :summer)
+// A win on field 186, which waits on the brakes for `delay` and then drives steady.
+pub fn late_win(delay: Duration, season: Season = :summer) -> Win {
+  var trip = Trip.new(186, season)
   hold(edit trip, Controls {}, delay)
   hold(edit trip, steady, 206s)
   Win.of(186, trip) else panic("it started too late")

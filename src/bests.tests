@@ -1,0 +1,79 @@
+import system { FakeDisk, FakeEnv, FakeLog }
+import ./pilots { late_win }
+
+with Env = FakeEnv { vars: Map.of_pairs([("XDG_DATA_HOME", "/data")]) },
+  Fs, Disk, FileInfo, FileControl = FakeDisk.new(),
+  Log = FakeLog.new()
+
+const file = "/data/six-wheels/186.best"
+
+// The last two tie, and only their seasons tell them apart.
+const wins = [late_win(0s), late_win(10s), late_win(20s), late_win(20s, :autumn)]
+
+test "a tie keeps the older win" {
+  var bests = Bests.load()
+  expect bests.add(wins[3]) == :first and bests.add(wins[2]) == :tied
+  expect bests.on(186)?.win.season == :autumn and Bests.load().on(186)?.win.season == :autumn
+}
+
+test "a best that couldn't be saved counts, and is saved at the next win in place of that one" {
+  var bests = Bests.load()
+  Fs.free_bytes = 0
+  expect bests.add(wins[0]) == :first and bests.on(186)?.is_saved == false
+  expect Bests.load().on(186) is none
+
+  Fs.free_bytes = 1_000_000
+  expect bests.add(wins[1]) == :slower(500) and bests.on(186)?.is_saved == true
+  expect best_files.load(186) == wins[0]
+}
+
+test "a file that can't be read is known of until it's removed, and other fields are unaffected" {
+  Fs.files["/data/six-wheels/7.best"] = wins[0].encode()
+  var bests = Bests.load()
+  expect bests.add(wins[1]) == :first and bests.on(186)?.is_saved == true
+  expect bests.unreadable.keys() == [7] and bests.on(7) is none
+
+  _ = Fs.files.swap_remove("/data/six-wheels/7.best")
+  bests.read(7)
+  expect bests.unreadable.is_empty()
+}
+
+test "a best that I may not read isn't taken for a missing one" {
+  Fs.files[file] = wins[1].encode()
+  Fs.denied = [file]
+  var bests = Bests.load()
+  _ = bests.add(wins[0])
+  expect bests.unreadable.has(186) and bests.on(186)?.is_saved == false
+  expect Fs.files[file] == wins[1].encode()
+}
+
+type Game = first | second
+type Choice = Int where 0 <= it < 4
+type Step = win(Game, Choice) | restart(Game)
+type Steps = List<Step> where it.size <= 12
+
+test "two games agree with a list of every win, whichever order they play in" (steps: Steps) {
+  var games = [Bests.load(), Bests.load()], driven = List<Win>()
+  for step in steps {
+    match step {
+      :restart(game) => games[Int(game)] = Bests.load()
+      :win(game, choice) => {
+        (win, to_beat) = (wins[choice], driven.map(each => each.ticks).min())
+        expected: Verdict = match to_beat {
+          none => :first
+          some(ticks) if win.ticks < ticks => :faster(ticks - win.ticks)
+          some(ticks) if win.ticks > ticks => :slower(win.ticks - ticks)
+          else => :tied
+        }
+
+        expect games[Int(game)].add(win) == expected
+        driven.push(win)
+      }
+    }
+
+    fastest = driven.sorted_by(each => each.ticks).first().map(each => copy each)
+    expect best_files.load(186) == fastest
+    (:win(game, _) | :restart(game)) = step
+    expect games[Int(game)].on(186).map(best => copy best.win.value) == fastest
+  }
+}
