@@ -1,19 +1,36 @@
 // The state of the interface. This module knows nothing about the terminal.
+import ./bests { Bests, Verdict }
 import ./field { column_at }
 import ./season { Season }
 import ./trip { Trip }
+import ./win { Win }
 
 // The afternoon passes only while driving. The briefing comes before the first run, and the help is
 // the same page during one. The log has the column that its close-up is on.
 pub type Screen = briefing | help | driving | log(focus: Int)
 
-pub data App { seed: u32, trip: Trip, screen: Screen }
+pub data App {
+  seed: u32,
+  trip: Trip,
+  screen: Screen,
+  bests: Bests,
+  // How this run compared with the best, once it's won.
+  verdict: Verdict? = none,
+}
 
 pub fn App.new(seed: u32, season: Season) -> App {
-  App { seed, trip: Trip.new(seed, season), screen: :briefing }
+  App { seed, trip: Trip.new(seed, season), screen: :briefing, bests: Bests.load() }
+}
+
+// Advances by one tick. A win is saved at once, before any key can be handled.
+pub fn App.step(edit self) {
+  if @trip.outcome() is not none { return }
+  @trip.step()
+  if Win.of(@seed, @trip) is some(win) { @verdict = @bests.add(win) }
 }
 
 pub fn App.open_log(edit self) {
+  @bests.read(@seed)
   @screen = :log(@trip.field.deepest_rut() else column_at(@trip.rover.x))
 }
 
@@ -26,5 +43,6 @@ pub fn App.scroll_log(edit self, columns: Int) {
 
 // Starts a new afternoon on untouched sand.
 pub fn App.start_over(edit self, seed: u32, season: Season) {
-  self = App { ..App.new(seed, season), screen: :driving }
+  @bests.read(seed)
+  self = App { seed, trip: Trip.new(seed, season), screen: :driving, bests: @bests }
 }

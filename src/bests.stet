@@ -15,8 +15,10 @@ pub type Bests {
   pub readonly is_folder_unreadable: Bool = false,
 }
 
+pub fn Bests.new() -> Bests { Bests {} }
+
 pub fn Bests.load() -> Bests {
-  var bests = Bests {}
+  var bests = Bests.new()
   bests.read_all()
   bests
 }

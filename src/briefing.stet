@@ -1,6 +1,8 @@
 // The opening screen, which is also the help.
 import extra/term_ui as ui
 import extra/tui { Run, Style }
+import ./best_lines { best_line, unreadable_line }
+import ./bests { Bests }
 import ./dashboard { bold, dim, plain }
 import ./ground { Ground }
 import ./hole { rocking_throttle }
@@ -26,7 +28,7 @@ const keys = [
   ("?", "pause on this page"),
 ]
 
-pub fn show(seed: u32, season: Season) {
+pub fn show(seed: u32, season: Season, bests: Bests) {
   ui.canvas((edit frame) => {
     (left, top) = (max((frame.columns - 78) / 2, 0), max((frame.rows - 21) / 2, 0))
     title = Style { color: color_of(:sand).color(), bold: true }
@@ -37,7 +39,11 @@ pub fn show(seed: u32, season: Season) {
     frame.put_row(left, top + 2, [
       plain("Cross the dunes to the sunny ridge before night falls. You have {season.in_words}."),
     ])
-    frame.put_row(left, top + 3, [plain("It's {season.name}, and dark at {season.dark_at()}.")])
+    frame.put_row(left, top + 3, [
+      plain("It's {season.name}, and dark at {season.dark_at()}. "),
+      bold(best_line(bests, seed)),
+    ])
+    frame.put_row(left, top + 4, [unreadable_line(bests, seed)])
     for row, line in story { frame.put(left, top + 5 + row, line, Style {}) }
 
     frame.put_row(left, top + 12, [dim("Keys".pad_end(40) + "Ground, and its grip for the load")])

@@ -19,7 +19,7 @@ const warning_percent = 85
 
 const full_panel_width = 23
 
-const warning = Style { color: :rgb(250, 200, 70) }
+pub const warning = Style { color: :rgb(250, 200, 70) }
 
 pub fn plain(text: Str) -> Run { Run { text } }
 

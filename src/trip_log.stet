@@ -2,6 +2,8 @@
 import math { tau }
 import extra/term_ui as ui
 import extra/tui { Frame, Run, Style }
+import ./best_lines { best_line, unreadable_line, win_line }
+import ./bests { Bests, Verdict }
 import ./camera { in_meters }
 import ./dashboard { bold, dim, plain }
 import ./dunes { goal }
@@ -25,11 +27,14 @@ const hollow = rgb(74, 70, 96)
 const least_relief = 20
 
 // `focus` is the column in the middle of the close-up.
-pub fn show(trip: Trip, seed: u32, focus: Int) {
+pub fn show(trip: Trip, seed: u32, focus: Int, bests: Bests, verdict: Verdict?) {
   ui.canvas(height: :fixed(7), (edit frame) => {
     title = "Trip log, field {seed}, in {trip.season.name}. "
     frame.put_row(1, 0, [bold(title), plain(headline(trip))])
+    standing = if verdict is some(how) { "{win_line(trip.ticks, how)} " } else { "" }
+    frame.put_row(1, 1, [bold(standing), plain(best_line(bests, seed))])
     draw_distances(edit frame, trip)
+    frame.put_row(1, 6, [unreadable_line(bests, seed)])
   })
 
   ui.label(" {ground_summary(trip.field)}")

@@ -5,7 +5,11 @@ import ./pilots { careful_controls, drive, hold, pair_choices }
 
 fn log_of(trip: Trip) -> Text {
   var session = ui.Session.new((80, 23))
-  session.render((edit provider) => with ui.View = edit provider { show(trip, 1, 100) }).text()
+  session
+    .render((edit provider) => with ui.View = edit provider {
+      show(trip, 1, 100, Bests.new(), none)
+    })
+    .text()
 }
 
 test percent_spun {
@@ -115,7 +119,7 @@ test "each pair has its own bar, and the distance includes backing up" {
   expect 3_700_000 <= trip.rover.x - start < 3_800_000
   expect log_of(trip).lines()[..6].map(line => "{line.trim_end()}") == [
     " Trip log, field 1, in autumn. It's 12:36, with 112.3 m to go.",
-    "",
+    " No best yet.",
     " Traveled               12.2 m  ▆▆▆▆▆▆▆▆▆▆▆▆▆▆▆",
     " rear     6.5 turns =   12.2 m  ▆▆▆▆▆▆▆▆▆▆▆▆▆▆▆              0% spun away",
     " middle  10.1 turns =   19.1 m  ▆▆▆▆▆▆▆▆▆▆▆▆▆▆▆▒▒▒▒▒▒▒▒▒     36% spun away",

@@ -30,14 +30,14 @@ pub fn show(edit app: App) {
 }
 
 fn briefing_screen(edit app: App) {
-  briefing.show(app.seed, app.trip.season)
+  briefing.show(app.seed, app.trip.season, app.bests)
   key_line([("enter", "drive"), ("s", "season"), ("q", "quit")])
-  if is_page_closed() { app.screen = :driving }
+  if is_page_closed() { app.start_over(app.seed, app.trip.season) }
   if is_typed('s') { app.trip = Trip.new(app.seed, app.trip.season.next()) }
 }
 
 fn help_screen(edit app: App) {
-  briefing.show(app.seed, app.trip.season)
+  briefing.show(app.seed, app.trip.season, app.bests)
   key_line([("enter", "drive"), ("q", "quit")])
   if is_page_closed() { app.screen = :driving }
 }
@@ -64,7 +64,7 @@ fn driving_screen(edit app: App) {
     ])
     driving_keys(edit app.trip.controls)
     if ui.every("frame", 1s * ticks_per_frame / ticks_per_second) {
-      for _ in 0..ticks_per_frame { app.trip.step() }
+      for _ in 0..ticks_per_frame { app.step() }
     }
   } else {
     ui.canvas(height: :fixed(6), (edit frame) => {
@@ -80,7 +80,7 @@ fn driving_screen(edit app: App) {
 }
 
 fn log_screen(edit app: App, focus: Int) {
-  trip_log.show(app.trip, app.seed, focus)
+  trip_log.show(app.trip, app.seed, focus, app.bests, app.verdict)
   var keys: List<(Str, Str)> = [
     ("←→", "look along"),
     ("t", "try again"),

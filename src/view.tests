@@ -1,9 +1,15 @@
 // A Session runs the view with no terminal.
+import system { FakeDisk, FakeEnv, FakeLog }
+import ./best_lines { run_time }
 import ./dunes { start }
 import ./ground { Ground }
-import ./pilots { careful_controls, drive, hold, pair_choices }
+import ./pilots { careful_controls, drive, hold, late_win, pair_choices }
 import ./season { Season }
 import ./units { meter, millimeter }
+
+with Env = FakeEnv { vars: Map.of_pairs([("XDG_DATA_HOME", "/data")]) },
+  Fs, Disk, FileInfo, FileControl = FakeDisk.new(),
+  Log = FakeLog.new()
 
 const right = "\x1b[C"
 const left = "\x1b[D"
@@ -394,6 +400,155 @@ test "s does nothing during a run, and in the log it starts over in the next sea
   expect game.app.screen is :driving and game.app.trip == Trip.new(186, :summer)
   game.press("ln")
   expect game.app.trip == Trip.new(187, :summer)
+}
+
+const saved_file = "/data/six-wheels/186.best"
+
+// Lets time pass without drawing each frame.
+fn Game.skip(edit self, time: Duration) {
+  for _ in 0..time.ms() / 20 { @app.step() }
+}
+
+// Waits on the brakes for `delay`, and then holds forward 5 to the end of the run.
+fn Game.drive_steady(edit self, delay: Duration = 0s) {
+  @skip(delay)
+  @press(right.repeat(5))
+  @skip(6m)
+}
+
+fn Game.expect_to_show(edit self, parts: [Str]) {
+  screen = @screen()
+  for part in parts { expect screen.contains(part) }
+}
+
+test "a late start wins in summer" {
+  var game = Game.open(186)
+  game.expect_to_show(["summer", "six minutes", "No best yet"])
+  game.press("\r")
+  game.drive_steady(60s)
+  game.press("l")
+  game.expect_to_show(["ridge at 18:37!", "Time 4:25.04. First win here. Best 4:25.04 in summer."])
+}
+
+test "a run that's lost or abandoned never counts" {
+  var game = Game.new(seed: 186)
+  game.drive_steady(60s)
+  game.expect_to_show(["18:00", "Night fell with 6.6 m to go."])
+  game.press("l")
+  game.expect_to_show(["No best yet"])
+
+  game.press("t{right.repeat(5)}")
+  game.skip(205s)
+  game.press("ltl")
+  game.expect_to_show(["No best yet"])
+  expect Fs.files.is_empty() and not game.screen().contains("Time")
+}
+
+test "the log compares each win with the best" {
+  var game = Game.new(seed: 186)
+  for (delay, clock, line) in [
+    (10s, "17:22", "Time 3:35.04. First win here. Best 3:35.04 in autumn."),
+    (0s, "17:07", "Time 3:25.04. New best by 10.00 s. Best 3:25.04 in autumn."),
+    (0s, "17:07", "Time 3:25.04. Tied with your best. Best 3:25.04 in autumn."),
+    (10s, "17:22", "Time 3:35.04. 10.00 s off your best. Best 3:25.04 in autumn."),
+  ] {
+    game.drive_steady(delay)
+    game.press("l")
+    game.expect_to_show(["ridge at {clock}!", line])
+    game.press("t")
+  }
+
+  game.press("l")
+  expect not game.screen().contains("Time")
+}
+
+test "a best is saved on the frame that arrives, and lasts through a night in winter" {
+  var game = Game.open(186)
+  game.press("\r{right.repeat(5)}")
+  game.skip(205s)
+  expect Fs.files.is_empty()
+  game.wait(40ms)
+  saved = Fs.files[saved_file]
+
+  var later = Game.open(186, :winter)
+  later.expect_to_show(["Best 3:25.04 in summer."])
+  later.press("\r")
+  later.drive_steady()
+  later.expect_to_show(["16:30", "Night fell with 6.6 m to go."])
+  later.press("l")
+  later.expect_to_show(["Best 3:25.04 in summer."])
+  expect Fs.files[saved_file] == saved
+}
+
+test "a slower win in a second game replaces nothing, and its other bests are kept" {
+  var first = Game.new(seed: 186), second = Game.new(seed: 186)
+  first.drive_steady()
+  second.drive_steady(10s)
+  second.press("l")
+  second.expect_to_show(["10.00 s off your best. Best 3:25.04"])
+
+  second.press("n")
+  while second.app.trip.outcome() is none {
+    second.app.trip.controls = careful_controls(second.app.trip, pair_choices)
+    second.skip(500ms)
+  }
+
+  for (seed, time) in [(186, "3:25.04"), (187, run_time(second.app.trip.ticks))] {
+    var third = Game.open(u32(seed))
+    third.expect_to_show(["Best {time} in autumn."])
+  }
+}
+
+test "a best that's cut in half is reported and left as it is, and the game plays on" {
+  whole = late_win(10s).encode()
+  Fs.files[saved_file] = whole[..whole.size / 2]
+  var game = Game.open(186)
+  game.expect_to_show(["Can't read the saved best for field 186.", "No best yet"])
+  game.press("\r")
+  game.drive_steady()
+  game.press("l")
+  game.expect_to_show(["Can't read the saved best for field 186.", "3:25.04 in summer, not saved"])
+  expect Fs.files[saved_file] == whole[..whole.size / 2]
+}
+
+test "the briefing names this field if its best can't be read, and otherwise another" {
+  for seed in [7, 42, 186] { Fs.files["/data/six-wheels/{seed}.best"] = [] }
+  (seed, named) = each((42, 42), (43, 7))
+  var game = Game.open(u32(seed))
+  game.expect_to_show(["Can't read the saved best for field {named}, or for 2 more."])
+}
+
+test "the briefing says if the folder can't be read" {
+  Fs.files[saved_file] = late_win(0s).encode()
+  Fs.denied = ["/data/six-wheels"]
+  var game = Game.open(7)
+  game.expect_to_show(["Can't read the folder of saved bests."])
+}
+
+type Obstacle = no_home | full_disk | file_in_the_way
+
+fn prevent_saving(obstacle: Obstacle) {
+  match obstacle {
+    :no_home => Env.vars = Map()
+    :full_disk => Fs.free_bytes = 0
+    :file_in_the_way => Fs.files["/data"] = []
+  }
+}
+
+test "where nothing can be saved, a best counts until I quit" {
+  prevent_saving(each(Obstacle.all))
+  var game = Game.new(seed: 186)
+  game.drive_steady()
+  game.press("l")
+  game.expect_to_show(["First win here. Best 3:25.04 in autumn, not saved."])
+  expect not game.screen().contains("Can't read")
+  game.press("t")
+  game.drive_steady(10s)
+  game.press("l")
+  game.expect_to_show(["10.00 s off your best. Best 3:25.04 in autumn, not saved."])
+
+  var later = Game.open(186)
+  later.expect_to_show(["No best yet"])
 }
 
 test "it draws at any size" {
