@@ -6,8 +6,9 @@ import ./trip { Trip }
 import ./win { Win }
 
 // The afternoon passes only while driving. The briefing comes before the first run, and the help is
-// the same page during one. The log has the column that its close-up is on.
-pub type Screen = briefing | help | driving | log(focus: Int)
+// the same page during one. The log has the column that its close-up is on. The list of bests
+// has the row that's chosen, and the screen that it was opened from.
+pub type Screen = briefing | help | driving | log(focus: Int) | bests(selected: Size, back: Screen)
 
 pub data App {
   seed: u32,
@@ -32,6 +33,11 @@ pub fn App.step(edit self) {
 pub fn App.open_log(edit self) {
   @bests.read(@seed)
   @screen = :log(@trip.field.deepest_rut() else column_at(@trip.rover.x))
+}
+
+pub fn App.open_bests(edit self) {
+  @bests.read_all()
+  @screen = :bests(0, @screen)
 }
 
 // Moves the close-up, which stops at either end of the field.

@@ -25,6 +25,9 @@ pub fn Bests.load() -> Bests {
 
 pub fn Bests.on(self, seed: u32) -> Best? { @by_field.get(seed) }
 
+// The fields that have a best, in order.
+pub fn Bests.fields(self) -> List<u32> { @by_field.keys().sorted() }
+
 // Catches up with whatever other games have saved.
 pub fn Bests.read_all(edit self) {
   (@unreadable, @is_folder_unreadable) = (Set(), false)

@@ -1,7 +1,8 @@
 // Which screen is shown, and what each key does.
 import extra/term_ui as ui
 import extra/tui { Key }
-import ./app { App }
+import ./app { App, Screen }
+import ./best_list
 import ./briefing
 import ./controls { Controls }
 import ./dashboard { bold, key_line }
@@ -24,6 +25,7 @@ pub fn show(edit app: App) {
     :help => help_screen(edit app)
     :driving => driving_screen(edit app)
     :log(focus) => log_screen(edit app, focus)
+    :bests(selected, back) => bests_screen(edit app, selected, back)
   }
 
   if is_typed('q') { ui.quit() }
@@ -31,9 +33,10 @@ pub fn show(edit app: App) {
 
 fn briefing_screen(edit app: App) {
   briefing.show(app.seed, app.trip.season, app.bests)
-  key_line([("enter", "drive"), ("s", "season"), ("q", "quit")])
+  key_line([("enter", "drive"), ("s", "season"), ("b", "bests"), ("q", "quit")])
   if is_page_closed() { app.start_over(app.seed, app.trip.season) }
   if is_typed('s') { app.trip = Trip.new(app.seed, app.trip.season.next()) }
+  if is_typed('b') { app.open_bests() }
 }
 
 fn help_screen(edit app: App) {
@@ -86,6 +89,7 @@ fn log_screen(edit app: App, focus: Int) {
     ("t", "try again"),
     ("n", "next field"),
     ("s", "season"),
+    ("b", "bests"),
     ("q", "quit"),
   ]
   if app.trip.outcome() is none {
@@ -99,6 +103,21 @@ fn log_screen(edit app: App, focus: Int) {
   if is_typed('t') { app.start_over(app.seed, app.trip.season) }
   if is_typed('n') { app.start_over(app.seed +% 1, app.trip.season) }
   if is_typed('s') { app.start_over(app.seed, app.trip.season.next()) }
+  if is_typed('b') { app.open_bests() }
+}
+
+fn bests_screen(edit app: App, selected: Size, back: Screen) {
+  chosen = best_list.show(app.bests, app.seed, selected)
+  app.screen = :bests(chosen, back)
+  var keys: List<(Str, Str)> = [("escape", "back"), ("q", "quit")]
+  drive = "drive it in {app.trip.season.name}"
+  if app.bests.fields().get(chosen) is some(seed) {
+    keys = [("↑↓", "choose"), ("enter", drive)] + keys
+    if ui.is_pressed(:enter) { app.start_over(seed, app.trip.season) }
+  }
+
+  key_line(keys)
+  if ui.is_pressed(:escape) { app.screen = back }
 }
 
 fn driving_keys(edit controls: Controls) {

@@ -1,10 +1,12 @@
 // A Session runs the view with no terminal.
 import system { FakeDisk, FakeEnv, FakeLog }
+import ./best_files
 import ./best_lines { run_time }
 import ./dunes { start }
 import ./ground { Ground }
 import ./pilots { careful_controls, drive, hold, late_win, pair_choices }
 import ./season { Season }
+import ./win { Win }
 import ./units { meter, millimeter }
 
 with Env = FakeEnv { vars: Map.of_pairs([("XDG_DATA_HOME", "/data")]) },
@@ -13,6 +15,9 @@ with Env = FakeEnv { vars: Map.of_pairs([("XDG_DATA_HOME", "/data")]) },
 
 const right = "\x1b[C"
 const left = "\x1b[D"
+const up = "\x1b[A"
+const down = "\x1b[B"
+const escape = "\x1b"
 
 type Game { app: App, session: ui.Session }
 
@@ -402,6 +407,7 @@ test "s does nothing during a run, and in the log it starts over in the next sea
   expect game.app.trip == Trip.new(187, :summer)
 }
 
+const steady_win = late_win(0s)
 const saved_file = "/data/six-wheels/186.best"
 
 // Lets time pass without drawing each frame.
@@ -519,7 +525,7 @@ test "the briefing names this field if its best can't be read, and otherwise ano
 }
 
 test "the briefing says if the folder can't be read" {
-  Fs.files[saved_file] = late_win(0s).encode()
+  Fs.files[saved_file] = steady_win.encode()
   Fs.denied = ["/data/six-wheels"]
   var game = Game.open(7)
   game.expect_to_show(["Can't read the folder of saved bests."])
@@ -551,12 +557,97 @@ test "where nothing can be saved, a best counts until I quit" {
   later.expect_to_show(["No best yet"])
 }
 
+// Saves a careful driver's win on each of these fields.
+fn save_wins(seeds: [u32]) {
+  for seed in seeds {
+    trip = drive(seed, :winter, now => careful_controls(now, pair_choices))
+    _ = best_files.save(Win.of(seed, trip) else panic("care didn't get across"))
+  }
+}
+
+// The rows of the screen that aren't blank, with single spaces.
+fn Game.rows(edit self) -> List<Text> {
+  screen = @screen()
+  screen.lines().map(line => line.words().list().join(" ")).filter(row => not row.is_empty())
+}
+
+test "b lists the bests by field, and escape goes back to the run as it was" {
+  var game = Game.new()
+  _ = best_files.save(steady_win)
+  save_wins([7, 42])
+  game.press("ddddd")
+  game.wait(200ms)
+  game.press("l{right}")
+  (paused, log) = (game.app.trip, game.app.screen)
+  game.press("b")
+  game.wait(1s)
+  expect game.rows() == [
+    "Your bests",
+    "Field Time Season",
+    "> 7 2:35.10 winter",
+    "42 2:39.80 winter",
+    "186 3:25.04 summer",
+    "↑↓ choose enter drive it in autumn escape back q quit",
+  ]
+
+  game.press(escape)
+  expect game.app.screen == log and game.app.trip == paused
+  game.press("b{down}{down}{up}\r")
+  expect game.app.screen is :driving and game.app.seed == 42
+  expect game.app.trip == Trip.new(42, :autumn)
+}
+
+test "the list scrolls to the last of 100 bests" {
+  set_time_limit(120s)
+  save_wins(List.filled_by(100, index => u32(index + 1)))
+  var game = Game.open(7)
+  game.press("b")
+  expect not game.rows().any(row => row.starts_with("100 "))
+  game.press(down.repeat(120))
+  expect game.rows().any(row => row.starts_with("> 100 "))
+  game.press("\r")
+  expect game.app.seed == 100 and game.app.trip == Trip.new(100, :summer)
+}
+
+test "with no bests the list says so, and escape goes back to the opening briefing" {
+  var game = Game.open(7)
+  game.press("b{down}\r")
+  expect game.rows()[1..]
+    == ["There are none yet. Reach the ridge to set one.", "escape back q quit"]
+  game.press(escape)
+  expect game.app.screen is :briefing
+}
+
+test "the list has a best that isn't saved, and names one that can't be read" {
+  Fs.files[saved_file] = []
+  var game = Game.new(seed: 186)
+  game.drive_steady()
+  game.press("lb")
+  expect game.rows()[1] == "Can't read the saved best for field 186."
+  expect game.rows()[3] == "> 186 3:25.04 autumn not saved"
+}
+
+test "s and b are shown just where they work, and the keys fit in 80 columns" {
+  var game = Game.open(7)
+  expect game.rows().last() == "enter drive s season b bests q quit"
+  game.press("\rl")
+  expect game.rows().last()
+    == "l drive on ←→ look along t try again n next field s season b bests q quit"
+  for (keys, screen) in [("l", Screen.driving), ("?", :help)] {
+    game.press("{keys}b")
+    expect game.app.screen == screen and not game.screen().contains("b bests")
+  }
+}
+
 test "it draws at any size" {
   var game = Game.new((each(0, 1, 30, 200), each(0, 1, 2, 9, 60)))
   game.press("dddddddddd")
   game.wait(80ms)
   game.press("l{left}{left}{left}{left}")
   expect game.app.trip.ticks == 4 and game.app.screen == :log(0)
+  _ = best_files.save(steady_win)
+  game.press("b{down}")
+  expect game.app.screen is :bests(0, _)
 }
 
 // Each step draws the screen, so there aren't many.
