@@ -1,6 +1,7 @@
 // The state of the interface. This module knows nothing about the terminal.
 import ./bests { Bests, Verdict }
 import ./field { column_at }
+import ./ghost { Ghost }
 import ./season { Season }
 import ./trip { Trip }
 import ./win { Win }
@@ -15,6 +16,8 @@ pub data App {
   trip: Trip,
   screen: Screen,
   bests: Bests,
+  // The best as it was when this run began.
+  ghost: Ghost? = none,
   // How this run compared with the best, once it's won.
   verdict: Verdict? = none,
 }
@@ -27,6 +30,7 @@ pub fn App.new(seed: u32, season: Season) -> App {
 pub fn App.step(edit self) {
   if @trip.outcome() is not none { return }
   @trip.step()
+  if edit @ghost is some(ghost) { ghost.step() }
   if Win.of(@seed, @trip) is some(win) { @verdict = @bests.add(win) }
 }
 
@@ -50,5 +54,6 @@ pub fn App.scroll_log(edit self, columns: Int) {
 // Starts a new afternoon on untouched sand.
 pub fn App.start_over(edit self, seed: u32, season: Season) {
   @bests.read(seed)
-  self = App { seed, trip: Trip.new(seed, season), screen: :driving, bests: @bests }
+  ghost = @bests.on(seed).map(best => Ghost.new(best.win))
+  self = App { seed, trip: Trip.new(seed, season), screen: :driving, bests: @bests, ghost }
 }

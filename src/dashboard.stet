@@ -5,11 +5,12 @@ import ./advice { advise, key_for }
 import ./camera { in_meters }
 import ./controls { Throttle, full_throttle }
 import ./dunes { goal, start }
+import ./ghost { Ghost }
 import ./landscape { color_of }
 import ./scene { driving_color, idle_color, spinning_color, state_color }
 import ./suspension { Pair }
 import ./trip { Trip }
-import ./units { meter }
+import ./units { meter, meters, millimeter }
 
 // A full gauge stands for this many newtons.
 const gauge_scale = 1200
@@ -49,7 +50,7 @@ fn track(done: Int, total: Int, length: Int, style: Style) -> List<Run> {
   [Run { text: "━".repeat(filled), style }, dim("─".repeat(length - filled))]
 }
 
-pub fn instruments(trip: Trip) {
+pub fn instruments(trip: Trip, ghost: Ghost?) {
   ui.canvas(height: :fixed(5), (edit frame) => {
     width = min(frame.columns / 3, 40)
     for pair in Pair.all {
@@ -57,7 +58,8 @@ pub fn instruments(trip: Trip) {
     }
 
     speed = in_meters(trip.rover.speed.abs()).to_fixed(2)
-    frame.put_row(1, 3, lever(trip.controls.throttle) + [plain("{speed} m/s")])
+    gap = if ghost is some(best) { gap_line(trip.rover.x - best.trip.rover.x) } else { "" }
+    frame.put_row(1, 3, lever(trip.controls.throttle) + [plain("{speed} m/s  "), bold(gap)])
     if advise(trip) is some(tip) {
       style = if tip.is_urgent() {
         Style { color: spinning_color.color(), bold: true }
@@ -68,6 +70,12 @@ pub fn instruments(trip: Trip) {
       frame.put(1, 4, tip.message(), style)
     }
   })
+}
+
+// `lead` is how far the rover is ahead of the ghost.
+fn gap_line(lead: Int) -> Text {
+  if lead.abs() < 100 * millimeter { return "Level with your best" }
+  "{meters(lead.abs())} {if lead > 0 { "ahead of" } else { "behind" }} your best"
 }
 
 fn draw_pair(edit frame: Frame, trip: Trip, pair: Pair, left: Int, width: Int) {

@@ -1,6 +1,6 @@
 import ./controls { Controls }
 import ./field { column_at }
-import ./pilots { hold }
+import ./pilots { hold, late_win, steady }
 import ./season { Season }
 import ./suspension { Stance }
 
@@ -43,11 +43,11 @@ test lever_text {
 }
 
 // The header, and then the instruments.
-fn rows_of(trip: Trip) -> List<Text> {
+fn rows_of(trip: Trip, ghost: Ghost? = none) -> List<Text> {
   var session = ui.Session.new((80, 6))
   frame = session.render((edit provider) => with ui.View = edit provider {
     header(trip)
-    instruments(trip)
+    instruments(trip, ghost)
   })
 
   frame.text().lines().map(line => "{line.trim_end()}")
@@ -130,4 +130,23 @@ test "the speed has no sign in reverse" {
   hold(edit trip, Controls { throttle: -5 }, 1s)
   speed = (F64(-trip.rover.speed) / 1e6).to_fixed(2)
   expect trip.rover.speed < 0 and rows_of(trip)[4].ends_with(" {speed} m/s")
+}
+
+test gap_line {
+  0          => "Level with your best"
+  99_999     => "Level with your best"
+  -99_999    => "Level with your best"
+  100_000    => "0.1 m ahead of your best"
+  -100_000   => "0.1 m behind your best"
+  100_001    => "0.2 m ahead of your best"
+  -6_700_001 => "6.8 m behind your best"
+}
+
+test "the widest gap fits in 80 columns, and leaves the advice its line" {
+  var trip = Trip.new(186, :summer)
+  hold(edit trip, steady, 200s)
+  hold(edit trip, Controls { throttle: -10, powered: [false; 3] }, 20ms)
+  rows = rows_of(trip, Ghost.new(Frozen.of(late_win(0s))))
+  expect rows[4].contains("reverse 10") and rows[4].ends_with(" m/s  114.2 m ahead of your best")
+  expect rows[5] == " Every pair is switched off. Press 4 to power them all."
 }

@@ -13,7 +13,7 @@ import ./picture { Picture, rgb }
 import ./scene { driving_color, spinning_color }
 import ./suspension { Pair, wheel_radius }
 import ./trip { Trip }
-import ./units { millimeter }
+import ./units { meters, millimeter }
 
 const backdrop = rgb(24, 20, 28)
 
@@ -48,12 +48,6 @@ pub fn headline(trip: Trip) -> Text {
     some(:nightfall) => "Night fell with {meters(trip.distance_left())} to go."
     none => "It's {trip.clock()}, with {meters(trip.distance_left())} to go."
   }
-}
-
-// This rounds up, so that a rover that's just short never has 0.0 m to go.
-fn meters(length: Int) -> Text {
-  tenths = length.ceil_div(100 * millimeter)
-  "{tenths / 10}.{tenths % 10} m"
 }
 
 // A bar for the distance traveled, and one for how far each pair's turns should have taken it.

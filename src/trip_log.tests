@@ -19,12 +19,6 @@ test percent_spun {
   90, 100 => 0
 }
 
-test meters {
-  0         => "0.0 m"
-  1         => "0.1 m"
-  1_200_000 => "1.2 m"
-}
-
 test "a clean drive turns each wheel by just the distance" {
   var trip = Trip.new(1, :autumn)
   hold(edit trip, Controls { throttle: 4 }, 6s)

@@ -54,7 +54,7 @@ fn driving_screen(edit app: App) {
   dashboard.header(app.trip)
   ui.canvas((edit frame) => scene.draw(edit frame, app.trip))
   if app.trip.outcome() is none {
-    dashboard.instruments(app.trip)
+    dashboard.instruments(app.trip, app.ghost)
     key_line([
       ("←→", "throttle"),
       ("space", "brake"),

@@ -511,6 +511,7 @@ test "a best that's cut in half is reported and left as it is, and the game play
   var game = Game.open(186)
   game.expect_to_show(["Can't read the saved best for field 186.", "No best yet"])
   game.press("\r")
+  expect game.app.ghost is none
   game.drive_steady()
   game.press("l")
   game.expect_to_show(["Can't read the saved best for field 186.", "3:25.04 in summer, not saved"])
@@ -593,7 +594,7 @@ test "b lists the bests by field, and escape goes back to the run as it was" {
   game.press(escape)
   expect game.app.screen == log and game.app.trip == paused
   game.press("b{down}{down}{up}\r")
-  expect game.app.screen is :driving and game.app.seed == 42
+  expect game.app.screen is :driving and game.app.seed == 42 and game.app.ghost?.win.seed == 42
   expect game.app.trip == Trip.new(42, :autumn)
 }
 
@@ -637,6 +638,75 @@ test "s and b are shown just where they work, and the keys fit in 80 columns" {
     game.press("{keys}b")
     expect game.app.screen == screen and not game.screen().contains("b bests")
   }
+}
+
+test "a new best is the ghost from the next run, even if it can't be saved" {
+  if each(false, true) { prevent_saving(:no_home) }
+  var game = Game.new(seed: 186)
+  expect not game.screen().contains("your best")
+  game.drive_steady(10s)
+  expect game.app.ghost is none
+
+  game.press("lt{right.repeat(5)}")
+  game.skip(20s)
+  game.expect_to_show(["6.8 m ahead of your best"])
+  game.skip(6m)
+  expect game.app.ghost?.win.ticks == 10_752
+
+  game.press("lt{right.repeat(5)}")
+  while game.app.trip.outcome() is none {
+    game.expect_to_show(["Level with your best"])
+    game.skip(2s)
+  }
+}
+
+test "the ghost keeps to my clock, and waits at the ridge" {
+  _ = best_files.save(steady_win)
+  var game = Game.new(seed: 186)
+  game.wait(5s)
+  game.expect_to_show(["3.6 m behind your best", "The brakes are on"])
+  game.skip(5s)
+  game.press(right.repeat(5))
+  game.skip(10s)
+  game.expect_to_show(["6.8 m behind your best"])
+
+  for (pause, time, resume) in [("?", 1m, "\r"), ("lb", 1s, "{escape}")] {
+    game.press(pause)
+    game.wait(time)
+    game.press(resume)
+  }
+
+  game.press("l")
+  game.expect_to_show(["6.8 m behind your best"])
+  game.skip(190s)
+  game.expect_to_show(["1.9 m behind your best"])
+  expect game.app.ghost?.trip.outcome() == :arrived
+}
+
+test "a best that another game saves while I'm on the briefing is my ghost" {
+  var game = Game.open(186)
+  _ = best_files.save(steady_win)
+  game.press("\r")
+  game.expect_to_show(["Level with your best"])
+}
+
+type Keys = List<Press> where it.size <= 20
+
+test "the same keys give the same run, advice and log with a ghost as without" (keys: Keys) {
+  var alone = Game.new(seed: 186)
+  _ = best_files.save(steady_win)
+  var racing = Game.new(seed: 186)
+  expect alone.app.ghost is none and racing.app.ghost is not none
+  for press in [right.repeat(5)] + keys.map(key => "{key.keys}") + ["l"] {
+    expect racing.line() == alone.line()
+    alone.skip(3s)
+    racing.skip(3s)
+    alone.press(press)
+    racing.press(press)
+    expect racing.app.trip == alone.app.trip
+  }
+
+  expect racing.screen() == alone.screen()
 }
 
 test "it draws at any size" {

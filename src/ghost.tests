@@ -1,0 +1,30 @@
+import random
+import ./controls { Controls }
+import ./pilots { careful_controls, pair_choices }
+import ./rover { Rover }
+
+test "the ghost of a saved win is just where I was at every tick, and then waits" (seed: u32) {
+  var rng = random.new(seed), trip = Trip.new(seed, :summer), path = List<Rover>()
+  while trip.outcome() is none {
+    // Before it sets off with care, this driver backs up, brakes and spins its wheels.
+    trip.controls = if trip.ticks < 300 {
+      Controls { throttle: rng.between(-8, 6), powered: pair_choices[rng.below(4)] }
+    } else {
+      careful_controls(trip, pair_choices)
+    }
+
+    for _ in 0..rng.between(1, 25) {
+      trip.step()
+      path.push(trip.rover)
+    }
+  }
+
+  saved = (Win.of(seed, trip) else panic("care didn't get across")).encode()
+  var ghost = Ghost.new(Frozen.of(Win.decode(seed, saved) else panic("it can't be read")))
+  for rover in path + List.filled(100, trip.rover) {
+    ghost.step()
+    expect ghost.trip.rover == rover
+  }
+
+  expect ghost.trip.field == trip.field
+}
