@@ -7,6 +7,7 @@ import ./dashboard { bold, dim, plain }
 import ./ground { Ground }
 import ./hole { rocking_throttle }
 import ./landscape { color_of, mark_of }
+import ./picture { ghost_color, ghost_shades }
 import ./season { Season }
 
 const story: List<Text> = [
@@ -52,6 +53,12 @@ pub fn show(seed: u32, season: Season, bests: Bests) {
     }
 
     for row, ground in Ground.all { frame.put_row(left + 40, top + 13 + row, legend(ground)) }
+    if bests.on(seed) is not none {
+      frame.put_row(left + 40, top + 20, [
+        Run { text: ghost_shades[2].repeat(3), style: Style { color: ghost_color.color() } },
+        plain(" the ghost of your best"),
+      ])
+    }
   })
 }
 

@@ -25,11 +25,20 @@ pub fn Rgb.color(self) -> Color { :rgb(@red, @green, @blue) }
 
 const lower_blocks: [Str; 9] = [" ", "▁", "▂", "▃", "▄", "▅", "▆", "▇", "█"]
 
+// Nothing else in a picture is shaded, so a ghost can be told apart without color.
+pub const ghost_shades: [Str; 3] = [" ", "░", "▒"]
+pub const ghost_color = rgb(226, 240, 255)
+
 // The top of the ground, in a cell that has nothing else solid in it, is drawn in eighths.
 data Surface { eighths: Int, color: Rgb }
 
-// The arrays have the lower pixel first.
-data Cell { scenery: [Rgb; 2], solid: [Rgb?; 2] = [none; 2], surface: Surface? = none }
+// The arrays have the lower pixel first. `ghost` is how many of the two pixels a ghost covers.
+data Cell {
+  scenery: [Rgb; 2],
+  solid: [Rgb?; 2] = [none; 2],
+  surface: Surface? = none,
+  ghost: Size = 0,
+}
 
 // Pixels are counted from the bottom left, and whatever falls outside is clipped.
 pub type Picture { pub readonly width: Size, pub readonly height: Size, cells: List<Cell> }
@@ -65,6 +74,15 @@ pub fn Picture.fill_column(edit self, x: Int, top: F64, color_at: fn(F64) -> Rgb
   }
 }
 
+// Adds a ghost in the shape of what's solid in `shape`. It shows only in cells with nothing solid.
+pub fn Picture.put_ghost(edit self, shape: Picture) {
+  require shape.width == @width and shape.height == @height
+
+  for index, cell in shape.cells {
+    @cells[index].ghost = cell.solid.count(pixel => pixel is not none)
+  }
+}
+
 // Returns the character for a cell, with its ink and its background.
 fn Cell.look(self) -> (Str, Rgb, Rgb) {
   if @surface is some(surface) {
@@ -77,7 +95,7 @@ fn Cell.look(self) -> (Str, Rgb, Rgb) {
     (none, some(upper)) => ("▀", upper, @scenery[0])
     (none, none) => {
       blend = @scenery[0].mix(@scenery[1], 0.5)
-      (" ", blend, blend)
+      (ghost_shades[@ghost], if @ghost > 0 { ghost_color } else { blend }, blend)
     }
   }
 }

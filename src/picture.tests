@@ -21,6 +21,16 @@ test "the top of the ground is drawn in eighths of a cell" {
   expect lines(picture) == ["   ▃█", "▁▆███"]
 }
 
+test "a ghost is shaded, and shows only in cells that have nothing solid" {
+  var picture = Picture.new(5, 1), shape = Picture.new(5, 1)
+  for x in 0..4 { shape.put(x, 1, white) }
+  for x in 0..3 { shape.put(x, 0, white) }
+  picture.put(0, 0, white)
+  picture.fill_column(1, 0.25, _ => white)
+  picture.put_ghost(shape)
+  expect lines(picture) == ["▄▁▒░"]
+}
+
 test "colors mix" {
   expect rgb(0, 100, 200).mix(rgb(100, 100, 0), 0.25) == rgb(25, 100, 150)
 }

@@ -2,6 +2,7 @@
 import extra/tui { Frame, Style }
 import ./camera { Camera, Point, in_meters, speckle }
 import ./dunes { goal }
+import ./ghost { Ghost }
 import ./landscape { color_of, column_near, height_at, mark_of }
 import ./picture { Picture, Rgb, rgb }
 import ./rover { end_margin }
@@ -23,7 +24,7 @@ pub const spinning_color = rgb(255, 84, 64)
 pub const idle_color = rgb(128, 128, 138)
 
 // Draws the scene, with a row below it that marks the kind of ground.
-pub fn draw(edit frame: Frame, trip: Trip) {
+pub fn draw(edit frame: Frame, trip: Trip, ghost: Ghost? = none) {
   var picture = Picture.new(frame.columns, max(frame.rows - 1, 0))
   hubs = hubs_of(trip)
   hour = F64(trip.ticks) / F64(trip.season.afternoon_ticks())
@@ -40,6 +41,16 @@ pub fn draw(edit frame: Frame, trip: Trip) {
   landscape.draw_ground(edit picture, camera, trip.field, hour)
   draw_landmarks(edit picture, camera, trip)
   draw_rover(edit picture, camera, trip, hubs)
+  for pair in Pair.all {
+    draw_spray(edit picture, camera, trip, trip.rover.wheel(pair), hubs[Int(pair)])
+  }
+
+  if ghost is some(best) {
+    var shape = Picture.new(picture.width, picture.height / 2)
+    draw_rover(edit shape, camera, best.trip, hubs_of(best.trip))
+    picture.put_ghost(shape)
+  }
+
   picture.show(edit frame)
 
   for x in 0..frame.columns {
@@ -116,8 +127,6 @@ fn draw_rover(edit picture: Picture, camera: Camera, trip: Trip, hubs: [Point; 3
     } else {
       none
     })
-
-    draw_spray(edit picture, camera, trip, trip.rover.wheel(pair), hub)
   }
 }
 

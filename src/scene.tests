@@ -1,6 +1,6 @@
 import extra/tui { Run }
 import ./controls { Controls }
-import ./pilots { hold }
+import ./pilots { hold, late_win, steady }
 import ./season { Season }
 
 // Only the front pair is on, and it has spun for long enough to churn the crust.
@@ -83,4 +83,46 @@ test "the sky darkens with the season's own afternoon" {
   expect parked_scene(:summer, 6m) == parked_scene(:winter, 3m)
   expect parked_scene(:summer, 3m) == parked_scene(:autumn, 2m)
   expect parked_scene(:summer, 3m) != parked_scene(:winter, 3m)
+}
+
+const steady_win = late_win(0s)
+
+fn ghost_after(ticks: Int) -> Ghost {
+  var ghost = Ghost.new(Frozen.of(steady_win))
+  for _ in 0..ticks { ghost.step() }
+  ghost
+}
+
+// Every cell of the scene, row by row.
+fn cells_of(trip: Trip, ghost: Ghost?) -> List<(Char, Style)> {
+  var frame = Frame.new((80, 17))
+  draw(edit frame, trip, ghost)
+  frame.runs().flat_map(row => row.flat_map(run => run.text.char_list().map(c => (c, run.style))))
+}
+
+fn is_shade(mark: Char) -> Bool { mark is '░' | '▒' }
+
+test "the ghost is drawn where it is, and a ghost that's level is hidden by the rover" {
+  var trip = Trip.new(186, :summer)
+  expect cells_of(trip, ghost_after(0)) == cells_of(trip, none)
+
+  // It's 3.6 m ahead, so its rear wheels begin 2.2 m ahead of column 26. A cell is 9 cm wide.
+  hold(edit trip, Controls {}, 5s)
+  cells = cells_of(trip, ghost_after(250))
+  columns =
+    List.filled_by(cells.size, at => at).filter(at => is_shade(cells[at].0)).map(at => at % 80)
+  expect columns.size > 80 and columns.min() is some(50..=52) and columns.max() == 79
+}
+
+type Lead = Int where -250 <= it <= 250
+
+test "the ghost only ever covers the sky, and nothing else looks like it" (at: u8, lead: Lead) {
+  var trip = Trip.new(186, :summer)
+  hold(edit trip, steady, 800ms * Int(at))
+  hold(edit trip, Controls { throttle: 10 }, 2s)
+  (alone, racing) = (cells_of(trip, none), cells_of(trip, ghost_after(trip.ticks + lead)))
+  for index, (mark, style) in alone {
+    expect not is_shade(mark)
+    expect racing[index] == (mark, style) or (mark == ' ' and is_shade(racing[index].0))
+  }
 }

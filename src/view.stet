@@ -52,7 +52,7 @@ fn is_page_closed() -> Bool {
 
 fn driving_screen(edit app: App) {
   dashboard.header(app.trip)
-  ui.canvas((edit frame) => scene.draw(edit frame, app.trip))
+  ui.canvas((edit frame) => scene.draw(edit frame, app.trip, app.ghost))
   if app.trip.outcome() is none {
     dashboard.instruments(app.trip, app.ghost)
     key_line([

@@ -664,7 +664,7 @@ test "the ghost keeps to my clock, and waits at the ridge" {
   _ = best_files.save(steady_win)
   var game = Game.new(seed: 186)
   game.wait(5s)
-  game.expect_to_show(["3.6 m behind your best", "The brakes are on"])
+  game.expect_to_show(["3.6 m behind your best", "The brakes are on", "▒▒▒▒▒▒▒▒"])
   game.skip(5s)
   game.press(right.repeat(5))
   game.skip(10s)
