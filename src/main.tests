@@ -3,6 +3,7 @@ import sockets { FakeSignals }
 import system { FakeDisk, FakeEnv, FakeLog, FakeStdin, FakeStdout }
 import unix { FakeTerminal }
 import extra/tui
+import ./best_files
 
 with Env = FakeEnv { vars: Map.of_pairs([("XDG_DATA_HOME", "/data")]) },
   Fs, Disk, FileInfo, FileControl = FakeDisk.new(),
@@ -69,4 +70,25 @@ test "the game starts in summer, unless --season names another" {
 test "any other season is refused before the screen is taken over" {
   Env.arguments = ["--season", each("spring", "sum", "")]
   expect main() == 2 and Stdout.out.is_empty() and not Terminal.has_set_mode
+}
+
+// Drives steady across field 186, from one second in. It arrives at 206.04 seconds.
+fn start_steady() {
+  run_as_written()
+  (Terminal.columns, Terminal.rows) = (10, 8)  // There are 5,000 frames to draw.
+  Env.arguments = ["--field", "186"]
+  Stdin.after(1s, "\rddddd")
+}
+
+test "a best is kept if I quit the instant I arrive, and not a frame sooner" {
+  set_time_limit(120s)
+  start_steady()
+  (time, key, best) = each<(Duration, Str, Int?)>(
+    (206_030ms, "q", none),
+    (206_050ms, "q", 10_252),
+    (206_050ms, "\x03", 10_252),
+  )
+  Stdin.after(time, key)
+  _ = main()
+  expect best_files.load(186)?.ticks == best
 }
