@@ -9,28 +9,29 @@ with Env = FakeEnv { vars: Map.of_pairs([("HOME", "/home/me")]) },
 
 const file = "/home/me/.local/share/six-wheels/186.best"
 
-// These are worked out once, from the fastest to the slowest.
-const wins = [late_win(0s), late_win(10s), late_win(20s)]
+const fast = late_win(0s)
+const middling = late_win(10s)
+const slow = late_win(20s)
 
 test "a save keeps the faster win, and touches no other file" {
   expect load(186) is none and fields() == [] and Fs.files.is_empty()
-  expect save(wins[1]) is none and load(186) == wins[1]
-  expect save(wins[2]) == wins[1] and load(186) == wins[1]
-  expect save(wins[0]) == wins[1] and load(186) == wins[0]
+  expect save(middling) is none and load(186) == middling
+  expect save(slow) == middling and load(186) == middling
+  expect save(fast) == middling and load(186) == fast
   expect fields() == [186] and Fs.files.keys() == [file]
 }
 
 test "XDG_DATA_HOME chooses the folder, unless it's empty" {
   (setting, path) = each(("/data", "/data/six-wheels/186.best"), ("", file))
   Env.vars["XDG_DATA_HOME"] = setting
-  _ = save(wins[0])
+  _ = save(fast)
   expect Fs.files.keys() == [path]
 }
 
 test "with no home, there are no bests and none can be saved" {
   Env.vars = Map()
   expect load(186) is none and fields() == []
-  expect save(wins[0]) fails Homeless {}
+  expect save(fast) fails Homeless {}
 }
 
 test "other files in the folder aren't bests" {
@@ -42,36 +43,36 @@ test "other files in the folder aren't bests" {
 }
 
 test "damaged data is left as it is" {
-  whole = wins[1].encode()
+  whole = middling.encode()
   damaged = whole[..each(0, whole.size / 2)]
   Fs.files[file] = damaged
   expect load(186) fails Damaged {}
-  expect save(wins[0]) fails Damaged {}
+  expect save(fast) fails Damaged {}
   expect Fs.files[file] == damaged
 }
 
 test "games that save at the same time keep the fastest win" {
-  simulate(only: [], () => { _ = tasks.map([2, 0, 1], index => save(wins[index])) })
-  expect load(186) == wins[0]
+  simulate(only: [], () => { _ = tasks.map([slow, fast, middling], win => save(win)) })
+  expect load(186) == fast
 }
 
 test "a kill or a failing disk leaves the old best or the new, and a save that returned is kept" {
-  _ = save(wins[1])
+  _ = save(middling)
   is_saved = simulate(() => sim.with_crashes(() => {
-    _ = save(wins[0]) catch _ { return false }
+    _ = save(fast) catch _ { return false }
     true
   }))
 
   Disk.restart(Sim.below(9))
-  expect load(186) == wins[0] or (load(186) == wins[1] and not is_saved)
+  expect load(186) == fast or (load(186) == middling and not is_saved)
 }
 
 test "a power cut at any point of a save leaves the old best or the new" {
-  _ = save(wins[1])
+  _ = save(middling)
   Disk.power_loss_after = each(0..12)
-  _ = save(wins[0]) catch _ { none }
+  _ = save(fast) catch _ { none }
   Disk.restart(each(0..6))
-  expect load(186) == wins[0] or load(186) == wins[1]
-  _ = save(wins[0])
-  expect load(186) == wins[0]
+  expect load(186) == fast or load(186) == middling
+  _ = save(fast)
+  expect load(186) == fast
 }

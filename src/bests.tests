@@ -7,30 +7,33 @@ with Env = FakeEnv { vars: Map.of_pairs([("XDG_DATA_HOME", "/data")]) },
 
 const file = "/data/six-wheels/186.best"
 
-// The last two tie, and only their seasons tell them apart.
-const wins = [late_win(0s), late_win(10s), late_win(20s), late_win(20s, :autumn)]
+const fast = late_win(0s)
+const middling = late_win(10s)
+const slow = late_win(20s)
+const slow_in_autumn = late_win(20s, :autumn)
+const wins = [fast, middling, slow, slow_in_autumn]
 
 test "a tie keeps the older win" {
   var bests = Bests.load()
-  expect bests.add(wins[3]) == :first and bests.add(wins[2]) == :tied
+  expect bests.add(slow_in_autumn) == :first and bests.add(slow) == :tied
   expect bests.on(186)?.win.season == :autumn and Bests.load().on(186)?.win.season == :autumn
 }
 
 test "a best that couldn't be saved counts, and is saved at the next win in place of that one" {
   var bests = Bests.load()
   Fs.free_bytes = 0
-  expect bests.add(wins[0]) == :first and bests.on(186)?.is_saved == false
+  expect bests.add(fast) == :first and bests.on(186)?.is_saved == false
   expect Bests.load().on(186) is none
 
   Fs.free_bytes = 1_000_000
-  expect bests.add(wins[1]) == :slower(500) and bests.on(186)?.is_saved == true
-  expect best_files.load(186) == wins[0]
+  expect bests.add(middling) == :slower(500) and bests.on(186)?.is_saved == true
+  expect best_files.load(186) == fast
 }
 
 test "a file that can't be read is known of until it's removed, and other fields are unaffected" {
-  Fs.files["/data/six-wheels/7.best"] = wins[0].encode()
+  Fs.files["/data/six-wheels/7.best"] = fast.encode()
   var bests = Bests.load()
-  expect bests.add(wins[1]) == :first and bests.on(186)?.is_saved == true
+  expect bests.add(middling) == :first and bests.on(186)?.is_saved == true
   expect bests.unreadable.keys() == [7] and bests.on(7) is none
 
   _ = Fs.files.swap_remove("/data/six-wheels/7.best")
@@ -39,12 +42,12 @@ test "a file that can't be read is known of until it's removed, and other fields
 }
 
 test "a best that I may not read isn't taken for a missing one" {
-  Fs.files[file] = wins[1].encode()
+  Fs.files[file] = middling.encode()
   Fs.denied = [file]
   var bests = Bests.load()
-  _ = bests.add(wins[0])
+  _ = bests.add(fast)
   expect bests.unreadable.has(186) and bests.on(186)?.is_saved == false
-  expect Fs.files[file] == wins[1].encode()
+  expect Fs.files[file] == middling.encode()
 }
 
 type Game = first | second
