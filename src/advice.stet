@@ -74,6 +74,14 @@ pub fn advise(trip: Trip) -> Advice? {
   if controls.throttle < 0 and rover.x < end_margin + column_width { :at_lander } else { :stalled }
 }
 
+// The advice owes nothing to the season or the time.
+claim every one: Trip, other: Trip {
+  if (one.rover, one.field, one.hole, one.controls)
+      == (other.rover, other.field, other.hole, other.controls) {
+    advise(one) == advise(other)
+  }
+}
+
 pub fn Advice.message(self) -> Text {
   match self {
     :dug_in(:switch_all_on) => "Dug in! Press 4 to switch every pair on."

@@ -3,7 +3,7 @@ import ./bests { Bests, Verdict }
 import ./field { column_at }
 import ./ghost { Ghost }
 import ./season { Season }
-import ./trip { Trip }
+import ./trip { Trip, after_tick }
 import ./win { Win }
 
 // The afternoon passes only while driving. The briefing comes before the first run, and the help is
@@ -28,6 +28,17 @@ pub fn App.new(seed: u32, season: Season) -> App {
 
 // Advances by one tick. A win is saved at once, before any key can be handled.
 pub fn App.step(edit self) {
+  // The run goes as it would with no ghost and no bests.
+  claim @trip == after_tick(old @trip, (old @trip).controls)
+
+  // A win is counted just when the rover arrives, and it's this run on this field.
+  claim before Bests.add(_, win) {
+    Win.of(old @seed, after_tick(old @trip, (old @trip).controls)) == win
+  }
+
+  claim Bests.add.calls.size
+    == if (old @trip).outcome() is none and @trip.outcome() == :arrived { 1 } else { 0 }
+
   if @trip.outcome() is not none { return }
   @trip.step()
   if edit @ghost is some(ghost) { ghost.step() }

@@ -54,6 +54,15 @@ pub fn save(win: Win) -> Win? {
 
 // What a field's file should hold after `win`, given what it holds now.
 fn contents_after(saved: [u8]?, win: Win) -> List<u8> {
+  // Only a faster win replaces what's there, and it always does, unless that can't be read.
+  claim match saved {
+    none => succeeds and result == win.encode()
+    some(older) => match Win.decode(win.seed, older) {
+      none => fails
+      some(best) => succeeds and result == if win.ticks < best.ticks { win.encode() } else { older }
+    }
+  }
+
   older = saved else return win.encode()
   best = Win.decode(win.seed, older) else fail Damaged {}
   if win.beats(best) { win.encode() } else { copy older }

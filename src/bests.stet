@@ -14,6 +14,12 @@ pub type Bests {
   pub readonly unreadable: Set<u32> = Set(),
   pub readonly is_folder_unreadable: Bool = false,
 }
+  // A best that this game knows of is never lost, and only a faster win replaces it.
+  claim every method {
+    every seed, was in old @by_field {
+      @by_field.get(seed) is some(now) and (now.win == was.win or now.win.ticks < was.win.ticks)
+    }
+  }
 
 pub fn Bests.new() -> Bests { Bests {} }
 
@@ -52,6 +58,9 @@ pub fn Bests.read(edit self, seed: u32) {
 
 // Counts a win, and saves the field's best. That may be an earlier win that couldn't be saved then.
 pub fn Bests.add(edit self, win: Win) -> Verdict {
+  // The win counts, whether or not it can be saved.
+  claim @on(win.seed) is some(best) and best.win.ticks <= win.ticks
+
   @read(win.seed)
   verdict = judge(win, @on(win.seed))
   @consider(win, is_saved: false)

@@ -7,6 +7,7 @@ import screen_io { ScreenIo }
 import terminal
 import extra/term_ui as ui
 import ./app { App }
+import ./best_files
 import ./season { Season }
 import ./view
 
@@ -17,6 +18,9 @@ data Options {
 }
 
 Options is cli.Cli { field as "--field NUMBER", season as "--season SEASON" }
+
+// The only way to change a file is to save a best.
+claim never uses files except [files.read, best_files.save]
 
 // A field that's picked at random has a number that's short enough to remember.
 const random_fields = 10_000

@@ -60,6 +60,11 @@ pub fn Trip.step(edit self) {
     (@rover, @field) == after_step(old @rover, old @field, @controls)
   }
 
+  // The hole, too, owes nothing to the season.
+  claim if (old self).outcome() is none {
+    @hole == hole_after(old @hole, @rover, @field, @controls)
+  }
+
   // Those controls are recorded for this tick, and the earlier ticks keep theirs.
   claim if (old self).outcome() is none { @recording.controls_at(old @ticks) == @controls }
   claim every tick in 0..old @ticks {
@@ -89,6 +94,13 @@ pub fn Trip.step(edit self) {
   @rover.step(edit @field, @controls)
   @hole = hole_after(@hole, @rover, @field, @controls)
   @ticks += 1
+}
+
+// The trip after one tick with these controls. This is for claims, which can't edit.
+pub fn after_tick(take trip: Trip, controls: Controls) -> Trip {
+  trip.controls = controls
+  trip.step()
+  trip
 }
 
 // The local time on Mars.

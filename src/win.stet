@@ -39,8 +39,13 @@ pub fn Win.encode(self) -> List<u8> {
 
 // Returns none unless `saved` is a whole, undamaged win on the field `seed`.
 pub fn Win.decode(seed: u32, saved: [u8]) -> Win? {
+  claim result is none or result?.seed == seed
+
   checksum = try saved.be32(0)
   if checksum != crc.crc32(0, saved[4..]) { return none }
   win = try bytes.try_decode<Win>(saved[4..])
   if win.seed == seed { win } else { none }
 }
+
+// What's written reads back as the same win.
+claim every win: Win { Win.decode(win.seed, win.encode()) == win }
