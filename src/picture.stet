@@ -74,7 +74,7 @@ pub fn Picture.fill_column(edit self, x: Int, top: F64, color_at: fn(F64) -> Rgb
   }
 }
 
-// Adds a ghost in the shape of what's solid in `shape`. It shows only in cells with nothing solid.
+// Adds a ghost in the shape of what's solid in `shape`. It shows only against scenery.
 pub fn Picture.put_ghost(edit self, shape: Picture) {
   require shape.width == @width and shape.height == @height
 
@@ -86,7 +86,9 @@ pub fn Picture.put_ghost(edit self, shape: Picture) {
 // Returns the character for a cell, with its ink and its background.
 fn Cell.look(self) -> (Str, Rgb, Rgb) {
   if @surface is some(surface) {
-    return (lower_blocks[surface.eighths], surface.color, @scenery[1])
+    // The sky above the ground takes a ghost's tint, or its wheels would seem to float.
+    sky = @scenery[1].mix(ghost_color, 0.25 * F64(@ghost))
+    return (lower_blocks[surface.eighths], surface.color, sky)
   }
 
   match (@solid[0], @solid[1]) {

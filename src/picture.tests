@@ -31,6 +31,17 @@ test "a ghost is shaded, and shows only in cells that have nothing solid" {
   expect lines(picture) == ["▄▁▒░"]
 }
 
+test "a ghost tints the sky above the ground's surface, and no solid color" {
+  var picture = Picture.new(2, 1), shape = Picture.new(2, 1)
+  for x in 0..2 { shape.fill_column(x, 2.0, _ => white) }
+  picture.fill_column(0, 0.25, _ => white)
+  picture.put(1, 0, white)
+  picture.put(1, 1, rgb(9, 9, 9))
+  picture.put_ghost(shape)
+  expect picture.cells[0].look() == ("▁", white, rgb(113, 120, 128))
+  expect picture.cells[1].look() == ("▄", white, rgb(9, 9, 9))
+}
+
 test "colors mix" {
   expect rgb(0, 100, 200).mix(rgb(100, 100, 0), 0.25) == rgb(25, 100, 150)
 }

@@ -123,6 +123,8 @@ test "the ghost only ever covers the sky, and nothing else looks like it" (at: u
   (alone, racing) = (cells_of(trip, none), cells_of(trip, ghost_after(trip.ticks + lead)))
   for index, (mark, style) in alone {
     expect not is_shade(mark)
-    expect racing[index] == (mark, style) or (mark == ' ' and is_shade(racing[index].0))
+    (now, now_style) = racing[index]
+    is_tinted_above = mark is '▁'..='▇' and now == mark and now_style.color == style.color
+    expect (now, now_style) == (mark, style) or (mark == ' ' and is_shade(now)) or is_tinted_above
   }
 }
