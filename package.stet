@@ -4,4 +4,4 @@ stet 55 sha384:26ddffcae810c9e652173bd82c143449b901fbec22662ef3d37be99e9c436ea6b
 limits src/main.stet
   may run nothing
   may edit $XDG_DATA_HOME/six-wheels, $LOCALAPPDATA/six-wheels, $HOME/.local/share/six-wheels
-  only src/best_files may use files
+  only src/best_files, test/run may use files

@@ -1,3 +1,4 @@
+import codec
 import random
 import ./controls { Controls }
 import ./pilots { careful_controls, pair_choices }
@@ -27,4 +28,16 @@ test "the ghost of a saved win is just where I was at every tick, and then waits
   }
 
   expect ghost.trip.field == trip.field
+}
+
+// A saved best has only the controls. If a change to the dunes or the driving breaks this test, it
+// would send every player's ghosts astray.
+test "a best that the first version saved still drives to the ridge in its time" {
+  hex = "aaa48bea84fc1d3a45db7de9ec8163eca1023733f26b825205bd84054301010100c0d7db190c2818ba"
+  saved = codec.from_hex(hex) else panic("that isn't hex")
+  var ghost = Ghost.new(Frozen.of(Win.decode(186, saved) else panic("it can't be read")))
+  while ghost.trip.outcome() is none { ghost.step() }
+  expect ghost.trip.outcome() == :arrived
+    and ghost.trip.ticks == 10_252
+    and ghost.win.ticks == 10_252
 }

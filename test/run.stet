@@ -2,10 +2,14 @@
 //
 // Keep this to starting, a key or two and quitting. Test whole screens with a ui.Session.
 import exec
+import io
 import net
 import settings
 import tasks
 import extra/tui
+import /src/controls { Controls }
+import /src/trip { Trip }
+import /src/win { Win }
 
 // Plays the program's output on `screen`, which is a terminal emulator, until that shows `text`.
 fn wait_for(terminal: net.Conn, edit screen: tui.Pane, text: Str) {
@@ -15,7 +19,19 @@ fn wait_for(terminal: net.Conn, edit screen: tui.Pane, text: Str) {
   }
 }
 
+// Saves a steady win on field 186, and half of one for field 7.
+fn save_bests() {
+  var trip = Trip.new(186, :summer)
+  trip.controls = Controls { throttle: 5 }
+  while trip.outcome() is none { trip.step() }
+  saved = (Win.of(186, trip) else panic("steady didn't get across")).encode()
+  io.make_folders("data/six-wheels")
+  io.save("data/six-wheels/186.best", saved)
+  io.save("data/six-wheels/7.best", saved[..saved.size / 2])
+}
+
 fn main() {
+  save_bests()
   program = settings.program("PROGRAM") else panic("PROGRAM isn't set")
   options = exec.Start {
     input: :terminal,
@@ -40,6 +56,13 @@ fn main() {
   wait_for(terminal, edit screen, "Dug in! Set the throttle to 6")
   terminal.add("l".bytes)
   wait_for(terminal, edit screen, "Deepest rut")
+
+  // The bests are read from real files, within the program's limits.
+  wait_for(terminal, edit screen, "Can't read the saved best for field 7.")
+  terminal.add("b".bytes)
+  wait_for(terminal, edit screen, "186  3:25.04  summer")
+  terminal.add("\r".bytes)
+  wait_for(terminal, edit screen, "m behind your best")
   terminal.add("q".bytes)
 
   // Read to the end, since it can't end while the terminal's buffer is full.
