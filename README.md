@@ -1,12 +1,16 @@
 # Six Wheels in Soft Sand
 
-Drive a rover across the dunes of Mars to a sunny ridge before nightfall, in a terminal. The
-afternoon lasts four minutes. Wheels that pull harder than they grip will spin, scoop sand from
-beneath themselves and pile it behind, so impatience digs a trap.
+Drive a rover across the dunes of Mars to a sunny ridge before nightfall, in a terminal. Wheels
+that pull harder than they grip will spin, scoop sand from beneath themselves and pile it behind, so
+impatience digs a trap.
 
     stet build
-    tmp/main               # a field at random
-    tmp/main --field 42    # the same field every time
+    tmp/main                    # a field at random, in summer
+    tmp/main --field 42         # the same field every time
+    tmp/main --season winter    # a shorter afternoon
+
+The afternoon lasts six minutes in summer, four in autumn and three in winter, and it's dark at 21:00,
+18:00 and 16:30. Nothing else differs.
 
 It's best in color, at 80 by 24 or larger. While you drive at 80 by 24, the game sends about 450 KB a
 second. On a slower link it slows down, clock and all.
@@ -21,6 +25,8 @@ second. On a slower link it slows down, clock and all.
 | 1 2 3 | Switch the rear, middle or front pair on or off |
 | 4 | Switch every pair on |
 | l | The trip log. There, ← → look along the ground, t tries again and n goes to the next field |
+| s | The next season. It works on the opening briefing, and in the trip log, where it starts the field over |
+| b | Your bests, from the same two screens. There, ↑ ↓ choose, enter starts that field and escape goes back |
 | ? (or p) | Pause, and show the help |
 | q | Quit |
 
@@ -40,6 +46,18 @@ a meter, and then charge, by turns within the gauges and at 6.
 The trip log sets the distance traveled beside each pair's turns, marks churned ground on a profile
 of the field, and shows the ruts and piles close up. "Spun away" is a net figure: it's how far a pair's
 turns exceed the distance traveled, so slip against the rover's motion can offset slip with it.
+
+## Bests and the ghost
+
+Each field keeps your fastest win, in any season. From the next run on, a pale, shaded ghost repeats
+it, and the dashboard says how far ahead of it or behind it you are.
+
+A best is saved the moment you arrive, in a file such as `186.best` for field 186. The folder is
+`$XDG_DATA_HOME/six-wheels` if that variable is set, or else `%LOCALAPPDATA%\six-wheels`, or else
+`~/.local/share/six-wheels`. The game makes that folder at your first win, and touches no other files.
+
+If a best can't be saved, it's marked "not saved", and counts until you quit. If a file can't be read,
+the game says so and leaves it alone, and saves no best for that field until you move or delete it.
 
 ## What's proved
 
@@ -64,7 +82,8 @@ The numbers are those of the rules in NOTES.md.
 4. A pair that's off has no pull, never starts to spin, and can only spin down. The pairs that are on
    share all the power equally. A tick uses the controls as they were set, and doesn't change them.
 5. A run is won exactly when the rover reaches the ridge, 116 m from the start. Each tick uses up
-   daylight, and after the ridge or four minutes of ticks, a tick changes nothing.
+   daylight, and after the ridge or the season's six, four or three minutes of ticks, a tick changes
+   nothing.
 6. The odometer starts at zero and is exact, backing up included. In each tick, a pair turns by the
    rover's movement plus its own slip, so the two differ by no more than it slipped. How fast a pair
    spins up, and what the trip log prints, are only tested.
@@ -77,6 +96,21 @@ And these hold for the advice:
    when that isn't at 6. While the hole lasts and the controls are left alone, a request for a key
    stays. When a hole begins, when it's time to press r, and the words of each line are only tested.
 9. A tick moves the rover and the sand by the controls alone, whatever the advice is.
+
+And these for seasons, bests and the ghost:
+
+11. A win is counted just once, on the tick when the rover arrives, with that run's time, season and
+    recorded controls. What's written for it reads back the same, and never as another field's. The
+    contents worked out for a field's file change only for a faster win, and never if the file can't be
+    read. While a game is open, a best that it knows of is only ever replaced by a faster one. Only the
+    function that saves a best can change a file. That it writes those contents, and that two games or a
+    kill can't spoil them, are only tested.
+12. A tick moves the rover and the sand, and follows a hole, in the same way with any ghost and in any
+    season. The advice doesn't depend on the season or the time. Each tick's controls are recorded and
+    stay so, and a ghost's tick is an ordinary one with the controls recorded for it. That a whole run
+    is repeated exactly, in step with your clock, is only tested.
+13. A run's season never changes, and its clock never goes back. That a key only ever replaces a run
+    with a fresh one is only tested.
 
 No claim covers the keys, what's drawn on the screen or the layout of a field.
 
@@ -91,10 +125,19 @@ No claim covers the keys, what's drawn on the screen or the layout of a field.
   doesn't say to keep going for 17 seconds at under 0.3 m/s. The brakes, the help and the log don't end
   a hole, and starting over does.
 - Each key, and that a pause or the end of the run leaves the run as it was.
-- Fairness (rules 7 and 10). On generated fields, a careful driver and one who follows the advice both
-  arrive, and flooring it doesn't. One who also keeps every gauge out of the yellow is slower, and runs
-  out of daylight on about 4 fields in 10,000. On three fields, no steady throttle gets across, though
-  on about one field in a hundred, a steady 5 does.
+- Saving, on a simulated disk: games that save at once, a kill, a power cut, a full disk, a signal
+  during a save, and a file that's cut short or has any bit changed. A checksum finds damage. It
+  wouldn't stop a forgery.
+- How a win compares with the best, against a list of every win in two games. The list of bests and
+  the wording are tested on examples.
+- The ghost. On generated fields, it's where the rover was at every tick. In generated scenes, it's
+  drawn only over the sky. A best holds just the controls, so a change to the dunes or the driving
+  would send saved ghosts astray, and a test of one saved file watches for that.
+- Fairness (rules 7 and 10). On generated fields, a careful driver arrives in every season, and
+  flooring it does in none. One who follows the advice arrives in summer and autumn. One who also keeps
+  every gauge out of the yellow is slower, and in autumn runs out of daylight on about 4 fields in
+  10,000. On three fields in autumn, no steady throttle gets across, though on about one field in a
+  hundred, a steady 5 does.
 - Rocking (rule 7), where getting out means getting 3 m further on.
   - On four fields, reading the line every 0.4 seconds and doing just what it says gets out within 90
     seconds, from at least 95% of the holes that were dug for 4 seconds and 95% of those dug for 20,
@@ -112,8 +155,10 @@ No claim covers the keys, what's drawn on the screen or the layout of a field.
 | In src/ | What they have |
 |-|-|
 | units, ground, field, dunes | The sand, and how a field is laid out |
-| suspension, controls, wheel, rover, trip | The rover, and one run |
+| suspension, controls, wheel, rover, season, trip | The rover, and one run |
+| recording, win, ghost | A run's controls, a run that arrived, and its replay |
+| best_files, bests | The bests on disk, and those that this game knows of |
 | hole | Whether the rover is dug in, and what to do now to get out |
 | picture, camera, landscape, scene | The view from the side |
-| dashboard, advice, trip_log, briefing | The rest of what's on the screen |
+| dashboard, advice, trip_log, briefing, best_lines, best_list | The rest of what's on the screen |
 | app, view, main | The screens, the keys and the terminal |
