@@ -1,7 +1,8 @@
 # Notes
 
 ## Open questions
-None.
+- Should a run that v started further along ever be a best? The ticket doesn't say. For now it can't,
+  since by rule 11 a dash of 5 m mustn't replace a real crossing, and its ghost would go astray.
 
 ## Rules that must always hold
 1. Sand moves in whole units, and none is ever created or destroyed.
@@ -16,17 +17,23 @@ None.
 8. While I'm in a hole, the screen never tells me to do something that works against its own way out.
 9. Advice never drives for me. The same keys at the same moments give the same run, sand and trip log.
 10. A driver who minds the gauges and follows the advice reaches the ridge, in summer and autumn.
-11. A best is a run that I really drove to the ridge. It's never lost or replaced by a slower one, even
-    with two games open at once, or one killed while saving.
+11. A best is a run that I really drove to the ridge, from the usual start. It's never lost or replaced
+    by a slower one, even with two games open at once, or one killed while saving.
 12. The ghost leaves no mark. With or without it, and in any season, the same keys at the same moments
     give the same rover, sand and advice until night falls.
 13. Nothing I press buys a run more daylight than it began with.
+14. The field is the same wherever I start on it, and putting the rover there moves no sand.
+15. A run from the usual start goes exactly as it did before I could start anywhere else.
 
 ## Other rules
 - Thrown sand may land in an older rut, and even fill it. Churned ground never looks untouched again.
 - For rule 7, it's enough that some way of rocking gets out of each trap, and the odd field may be won
-  at a steady throttle.
-- The ridge is 116 m from the start, and is the highest ground. Reaching it on the last tick counts.
+  at a steady throttle. Flooring it may get there from a start that's past most of the sand.
+- The ridge is 116 m from the usual start, and is the highest ground. Reaching it on the last tick counts.
+- In the trip log, v starts a new run 5 m before the marker, but never nearer the ridge than 5 m. At or
+  behind the usual start, it does just what t does. Every other way to start uses the usual start.
+- A run from further along has no ghost and no gap, and its log says where it started and "Not timed".
+  That's so even if I back up to the usual start. The header's track still stands for the whole field.
 - The clock stops during the briefing, the help, the trip log and the list of bests, and slows with a
   terminal that can't keep up.
 - The brakes work on every pair that isn't spinning, whether it's on or off, from the tick after it
@@ -44,7 +51,7 @@ None.
   1.2 seconds and is under 0.3 m/s. But it lets a slow charge go on if that will get out within 15
   seconds. It goes on asking until I change the controls or the hole ends.
 - The line needn't guide the harder way out of a hole. Rule 8 is about the line's own way out.
-- The lander stops the rover 2 m behind the start.
+- The lander stops the rover 2 m behind the usual start.
 - Crust that's dug into becomes churned sand. Thin sand can be dug down to rock, which can't be dug.
 - A wheel can't throw sand onto a pile that's 18 cm above it, so a hole stops getting deeper.
   Spinning each way by turns digs further, to half a meter or so.
@@ -56,8 +63,8 @@ None.
 - Every run starts on untouched sand. Only bests are saved, and the game touches no other files.
 - The season changes only by s, on the opening briefing or in the trip log, and that starts a new run.
   The help page is never the opening briefing, even before the rover has moved.
-- Each field has one best, which is my fastest win there in any season. A tie keeps the older one. It's
-  saved the moment I arrive.
+- Each field has one best, which is my fastest win there from the usual start, in any season. A tie keeps
+  the older one. It's saved the moment I arrive.
 - A win is compared with the best as it is when I arrive, even if another game has only just set it.
   The ghost is the best as it was when the run began.
 - A best that can't be saved counts until I quit, and is marked "not saved". Each later win on that
