@@ -3,6 +3,9 @@
 ## Open questions
 - Should a run that v started further along ever be a best? The ticket doesn't say. For now it can't,
   since by rule 11 a dash of 5 m mustn't replace a real crossing, and its ghost would go astray.
+- Rule 10 fails by bad luck in about 1 autumn run in 25,000, where the driver rocks for too long. That's so
+  from the usual start (fields 41937 and 48710) as well as further along (field 175, from 114.6 m out).
+  Mending it means changing the advice or the driving, against rule 15. Should it be mended?
 
 ## Rules that must always hold
 1. Sand moves in whole units, and none is ever created or destroyed.

@@ -1,5 +1,8 @@
+import random
 import ./controls { Controls }
+import ./dunes { goal, start }
 import ./pilots { as_told, careful_controls, drive, hold, is_told_to_rock, line_for }
+import ./units { meter }
 
 // The first advice that's given on the way across field 1, once the rover is moving.
 fn first_advice(controls: Controls) -> Advice? {
@@ -51,6 +54,22 @@ fn obedient_controls(trip: Trip, percent: Int = 95) -> Controls {
 
 test "a driver who minds the gauges and follows the advice reaches the ridge" (seed: u32) {
   expect drive(seed, each(:summer, :autumn), now => obedient_controls(now)).outcome() == :arrived
+}
+
+test "a driver who follows the advice reaches the ridge from further along too" (seed: u32) {
+  var rng = random.new(seed)
+  for _ in 0..4 {
+    origin = rng.between(start, goal - meter)
+    expect drive(seed, :autumn, now => obedient_controls(now), origin).outcome() == :arrived
+  }
+}
+
+// Of 50,000 starts, only these were too slow for autumn, after long spells of rocking. See
+// NOTES.md.
+test "the advice gets a driver to the ridge from the slowest starts, in summer" {
+  (seed, origin) = each((u32(175), 7_400_000), (u32(251), 8_800_000))
+  trip = drive(seed, :summer, now => obedient_controls(now), origin)
+  expect trip.outcome() == :arrived and trip.clock() < "18:10"
 }
 
 // On field 42, the rover stalls with its middle pair in a drift. On field 0, it stalls on the

@@ -31,13 +31,20 @@ pub fn App.step(edit self) {
   // The run goes as it would with no ghost and no bests.
   claim @trip == after_tick(old @trip, (old @trip).controls)
 
-  // A win is counted just when the rover arrives, and it's this run on this field.
+  // A win is counted just when the rover arrives from the usual start, and it's this run on this
+  // field.
   claim before Bests.add(_, win) {
     Win.of(old @seed, after_tick(old @trip, (old @trip).controls)) == win
   }
 
   claim Bests.add.calls.size
-    == if (old @trip).outcome() is none and @trip.outcome() == :arrived { 1 } else { 0 }
+    == if (old @trip).outcome() is none
+        and @trip.outcome() == :arrived
+        and @trip.is_from_usual_start() {
+          1
+        } else {
+          0
+        }
 
   if @trip.outcome() is not none { return }
   @trip.step()

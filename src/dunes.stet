@@ -4,7 +4,7 @@ import ./field { Column, Field, column_width, unit_height }
 import ./ground { Ground }
 import ./units { meter, slope_scale }
 
-// Where the rover starts, and where the ridge's sunlit top begins.
+// Where the rover usually starts, and where the ridge's sunlit top begins.
 pub const start = 6 * meter
 pub const goal = 122 * meter
 

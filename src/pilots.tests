@@ -1,6 +1,7 @@
 // Drivers for the tests. They know only what the dashboard shows a player.
 import ./advice { advise }
 import ./controls { Controls, Throttle, full_throttle }
+import ./dunes { start }
 import ./season { Season }
 import ./suspension { Pair }
 import ./trip { Trip }
@@ -68,8 +69,8 @@ pub fn hold(edit trip: Trip, controls: Controls, time: Duration) {
 }
 
 // Drives to the end of the run, and looks at the controls twice a second.
-pub fn drive(seed: u32, season: Season, pilot: fn(Trip) -> Controls) -> Trip {
-  var trip = Trip.new(seed, season)
+pub fn drive(seed: u32, season: Season, pilot: fn(Trip) -> Controls, origin: Int = start) -> Trip {
+  var trip = Trip.new(seed, season, origin)
   while trip.outcome() is none { hold(edit trip, pilot(trip), 500ms) }
   trip
 }

@@ -23,6 +23,8 @@ pub fn Contact.grip(self) -> Int { grip(@load, @ground) }
 pub type Rover {
   // The position of the middle wheels.
   pub readonly x: Int,
+  // Where it was set down.
+  pub readonly origin: Int,
   pub readonly speed: Int = 0,
   // How far the rover has moved, in either direction.
   pub readonly traveled: Size = 0,
@@ -30,10 +32,10 @@ pub type Rover {
 }
 
 pub fn Rover.new(x: Int) -> Rover {
-  claim result.x == x and result.speed == 0 and result.traveled == 0
+  claim result.x == x and result.origin == x and result.speed == 0 and result.traveled == 0
   claim every wheel in result.wheels { wheel.slip == 0 and wheel.turned == 0 }
 
-  Rover { x, wheels: [Wheel.new(); 3] }
+  Rover { x, origin: x, wheels: [Wheel.new(); 3] }
 }
 
 pub fn Rover.wheel(self, pair: Pair) -> Wheel { @wheels[Int(pair)] }

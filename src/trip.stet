@@ -26,12 +26,15 @@ pub type Trip {
   // Nothing buys a run more daylight than it began with.
   claim every method { @season == old @season and @ticks >= old @ticks }
 
-pub fn Trip.new(seed: u32, season: Season) -> Trip {
+// The rover starts at `origin`.
+pub fn Trip.new(seed: u32, season: Season, origin: Int = start) -> Trip {
   claim result.season == season and result.ticks == 0 and result.outcome() is none
-  claim result.rover == Rover.new(start) and result.hole is none
+  claim result.rover == Rover.new(origin) and result.hole is none
 
-  Trip { season, field: dunes.generate(seed), rover: Rover.new(start) }
+  Trip { season, field: dunes.generate(seed), rover: Rover.new(origin) }
 }
+
+pub fn Trip.is_from_usual_start(self) -> Bool { @rover.origin == start }
 
 // How the run ended, or none while it's going on. Reaching the ridge on the last tick counts.
 pub fn Trip.outcome(self) -> Outcome? {

@@ -41,6 +41,29 @@ test "the rover can pull away without spinning from anywhere on a fresh field" (
   }
 }
 
+test "wherever it's set down, the rover stays still on its brakes and the field is the same" (
+  seed: u32,
+) {
+  usual = Trip.new(seed, :winter)
+  var trip = copy usual
+  for x in start..goal by column_width {
+    (trip.rover, trip.ticks) = (Rover.new(x), 0)
+    hold(edit trip, Controls {}, 100ms)
+    expect trip.rover == Rover.new(x) and advise(trip) == :parked and trip.hole is none
+  }
+
+  expect trip.field == usual.field
+}
+
+test "a careful driver reaches the ridge from further along, even in winter" (seed: u32) {
+  var rng = random.new(seed)
+  for _ in 0..4 {
+    origin = rng.between(start, goal - meter)
+    expect drive(seed, :winter, now => careful_controls(now, pair_choices), origin).outcome()
+      == :arrived
+  }
+}
+
 // Backs up and takes a run at the hole, again and again. Returns whether that gets the rover 3
 // meters further on.
 fn rocks_free(take trip: Trip, pilot: fn(Trip) -> Controls) -> Bool {

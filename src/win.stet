@@ -1,4 +1,4 @@
-// A run that reached the ridge, and how it is written down.
+// A run from the usual start that reached the ridge, and how it is written down.
 import bytes { Bytes }
 import crc
 import ./recording { Recording }
@@ -16,7 +16,7 @@ pub type Win {
 Win is Bytes { is_saved = true }
 
 pub fn Win.of(seed: u32, trip: Trip) -> Win? {
-  claim (result is not none) == (trip.outcome() == :arrived)
+  claim (result is not none) == (trip.outcome() == :arrived and trip.is_from_usual_start())
   claim if result is some(win) {
     win.seed == seed
       and win.season == trip.season
@@ -24,7 +24,8 @@ pub fn Win.of(seed: u32, trip: Trip) -> Win? {
       and win.recording == trip.recording
   }
 
-  if trip.outcome() != :arrived { return none }
+  // A shorter run would beat a real crossing, and its ghost would set off from the wrong place.
+  if trip.outcome() != :arrived or not trip.is_from_usual_start() { return none }
   Win { seed, season: trip.season, ticks: trip.ticks, recording: trip.recording }
 }
 

@@ -1,11 +1,27 @@
 import ./controls { Controls }
-import ./pilots { hold, late_win }
+import ./dunes { start }
+import ./pilots { careful_controls, drive, hold, late_win, pair_choices }
+import ./units { meter, millimeter }
 
 test "only a run that has arrived is a win" {
   var trip = Trip.new(186, :autumn)
   hold(edit trip, Controls {}, 60s)
   hold(edit trip, Controls { throttle: 5 }, each(0s, 100s, 180s))
   expect Win.of(186, trip) is none
+}
+
+test "a run from further along is no win, however little further" {
+  origin = start + each(100 * millimeter, 111 * meter)
+  trip = drive(186, :summer, now => careful_controls(now, pair_choices), origin)
+  expect trip.outcome() == :arrived and Win.of(186, trip) is none
+}
+
+test "a run from further along is no win, even if it backs up past the usual start first" {
+  var trip = Trip.new(186, :summer, start + meter)
+  hold(edit trip, Controls { throttle: -4 }, 4s)
+  expect trip.rover.x < start
+  while trip.outcome() is none { hold(edit trip, careful_controls(trip, pair_choices), 500ms) }
+  expect trip.outcome() == :arrived and Win.of(186, trip) is none
 }
 
 test "a win reads back as it was written, on its own field only" {
