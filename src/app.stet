@@ -1,9 +1,10 @@
 // The state of the interface. This module knows nothing about the terminal.
 import ./bests { Bests, Verdict }
-import ./field { column_at }
+import ./dunes { start }
+import ./field { column_at, column_width }
 import ./ghost { Ghost }
 import ./season { Season }
-import ./trip { Trip, after_tick }
+import ./trip { Trip, after_tick, origin_before }
 import ./win { Win }
 
 // The afternoon passes only while driving. The briefing comes before the first run, and the help is
@@ -16,7 +17,7 @@ pub data App {
   trip: Trip,
   screen: Screen,
   bests: Bests,
-  // The best as it was when this run began.
+  // The best as it was when this run began, if that was at the usual start.
   ghost: Ghost? = none,
   // How this run compared with the best, once it's won.
   verdict: Verdict? = none,
@@ -70,8 +71,19 @@ pub fn App.scroll_log(edit self, columns: Int) {
 }
 
 // Starts a new afternoon on untouched sand.
-pub fn App.start_over(edit self, seed: u32, season: Season) {
+pub fn App.start_over(edit self, seed: u32, season: Season, origin: Int = start) {
   @bests.read(seed)
-  ghost = @bests.on(seed).map(best => Ghost.new(best.win))
-  self = App { seed, trip: Trip.new(seed, season), screen: :driving, bests: @bests, ghost }
+  trip = Trip.new(seed, season, origin)
+  ghost = if trip.is_from_usual_start() {
+    @bests.on(seed).map(best => Ghost.new(best.win))
+  } else {
+    none
+  }
+
+  self = App { seed, trip, screen: :driving, bests: @bests, ghost }
+}
+
+// Starts this field again, a little before the column `focus`.
+pub fn App.start_before(edit self, focus: Int) {
+  @start_over(@seed, @trip.season, origin_before(focus * column_width))
 }

@@ -6,7 +6,7 @@ import ./hole { Hole, hole_after }
 import ./recording { Recording }
 import ./rover { Rover }
 import ./season { Season, clock_at }
-import ./units { ticks_per_second }
+import ./units { meter, ticks_per_second }
 
 // README.md gives this distance, and its times count on this many ticks.
 claim goal - start == 116_000_000 and ticks_per_second == 50
@@ -25,6 +25,13 @@ pub type Trip {
   claim @ticks <= @season.afternoon_ticks()
   // Nothing buys a run more daylight than it began with.
   claim every method { @season == old @season and @ticks >= old @ticks }
+
+// How far before a place the rover starts, to have another go at it.
+const run_up = 5 * meter
+
+// Where to start for another go at `place`. That's never behind the usual start, and always leaves
+// a whole run-up to the ridge.
+pub fn origin_before(place: Int) -> Int { max(min(place, goal) - run_up, start) }
 
 // The rover starts at `origin`.
 pub fn Trip.new(seed: u32, season: Season, origin: Int = start) -> Trip {

@@ -64,6 +64,16 @@ test "a careful driver reaches the ridge from further along, even in winter" (se
   }
 }
 
+test origin_before {
+  0           => 6_000_000
+  11_000_000  => 6_000_000
+  11_100_000  => 6_100_000
+  114_600_000 => 109_600_000
+  121_900_000 => 116_900_000
+  122_000_000 => 117_000_000
+  131_900_000 => 117_000_000
+}
+
 // Backs up and takes a run at the hole, again and again. Returns whether that gets the rover 3
 // meters further on.
 fn rocks_free(take trip: Trip, pilot: fn(Trip) -> Controls) -> Bool {

@@ -97,9 +97,11 @@ fn log_screen(edit app: App, focus: Int) {
     if is_typed('l') or ui.is_pressed(:escape) { app.screen = :driving }
   }
 
+  key_line([("v", "start again 5 m before the marker")])
   key_line(keys)
   if ui.is_pressed(:right) or is_typed('d') { app.scroll_log(scroll_step) }
   if ui.is_pressed(:left) or is_typed('a') { app.scroll_log(-scroll_step) }
+  if is_typed('v') { app.start_before(focus) }
   if is_typed('t') { app.start_over(app.seed, app.trip.season) }
   if is_typed('n') { app.start_over(app.seed +% 1, app.trip.season) }
   if is_typed('s') { app.start_over(app.seed, app.trip.season.next()) }

@@ -2,10 +2,12 @@
 import system { FakeDisk, FakeEnv, FakeLog }
 import ./best_files
 import ./best_lines { run_time }
-import ./dunes { start }
+import ./dunes { goal, start }
+import ./field { column_width }
 import ./ground { Ground }
 import ./pilots { careful_controls, drive, hold, late_win, pair_choices }
 import ./season { Season }
+import ./trip { origin_before }
 import ./win { Win }
 import ./units { meter, millimeter }
 
@@ -340,7 +342,7 @@ test "the log opens on the deepest rut, and the arrows look along from there" {
   }
 }
 
-test "after nightfall, no key but t, n or s starts the rover again" {
+test "after nightfall, no key but t, v, n or s starts the rover again" {
   var game = Game.new((60, 14))
   for _ in 0..2 {
     hold(edit game.app.trip, Controls { throttle: 10 }, 4m)
@@ -709,6 +711,150 @@ test "the same keys give the same run, advice and log with a ghost as without" (
   expect racing.screen() == alone.screen()
 }
 
+// Field 186 in winter, after losing to the drift below the ridge and pressing v.
+fn Game.below_the_ridge() -> Game {
+  var game = Game.open(186, :winter)
+  game.press("\r")
+  game.drive_steady()
+  game.press("l")
+  game.expect_to_show(["Night fell with 6.6 m to go.", "around v, 7.4 m from the ridge"])
+  game.press("v")
+  game
+}
+
+test "v starts again at noon, 5 m before the deepest rut" {
+  var game = Game.below_the_ridge()
+  game.expect_to_show(["12:00", "dark at 16:30", " 13 m ", "The brakes are on"])
+  expect game.app.trip.rover.contacts(game.app.trip.field).map(contact => contact.ground)
+    == [Ground.rock, :rock, :drift]
+  game.press("l")
+  game.expect_to_show(["in winter", "12.4 m to go", "No ruts"])
+  expect game.rows()[2] == "Traveled 0.0 m"
+}
+
+test "the log after v is of that run alone, and v gets me out of its hole" {
+  var game = Game.below_the_ridge()
+  fresh = game.app.trip
+  game.press(right.repeat(5))
+  game.skip(20s)
+  expect game.line() == "Dug in! Set the throttle to 6."
+  game.press("2l")
+  game.expect_to_show([
+    "It's 12:30, with 7.1 m to go.",
+    "Deepest rut 200 mm",
+    "163 dug out, 163 piled up",
+  ])
+  for row, figure in ["Traveled 5.4 m", "rear 2.8 turns", "middle 3.2 turns", "front 6.5 turns"] {
+    expect game.rows()[2 + row].starts_with(figure)
+  }
+
+  game.press(each("v", "V"))
+  expect game.app.screen is :driving and game.app.trip == fresh
+  expect fresh.field == Trip.new(186, :winter).field and fresh.controls == Controls {}
+  expect fresh.hole is none
+}
+
+test "after v, I have the whole afternoon" {
+  var game = Game.below_the_ridge()
+  game.skip(179_980ms)
+  expect game.app.trip.outcome() is none
+  game.skip(20ms)
+  game.expect_to_show(["Night fell with 12.4 m to go."])
+}
+
+test "v follows the marker, and I can back up past where I started" {
+  var game = Game.new(seed: 186)
+  game.press("l{right.repeat(30)}")
+  game.expect_to_show(["around v, 56.0 m from the ridge"])
+  game.press("vl")
+  game.expect_to_show(["61.0 m to go"])
+  game.press("l{left.repeat(4)}")
+  game.skip(10s)
+  game.press("l")
+  game.expect_to_show(["67.2 m to go"])
+  expect game.rows()[2].starts_with("Traveled 6.2 m")
+  game.press("tl")
+  game.expect_to_show(["116.0 m to go"])
+}
+
+test "at or behind the usual start v is t, and further along there's no ghost" {
+  _ = best_files.save(steady_win)
+  var game = Game.new(seed: 186)
+  usual = game.app
+  game.press("l{each(left.repeat(4), "", right.repeat(2))}v")
+  expect game.app == usual
+  game.skip(5s)
+  game.expect_to_show(["116 m", "3.6 m behind your best"])
+
+  game.press("l{right.repeat(3)}v")
+  game.skip(5s)
+  expect game.app.trip.distance_left() == 115 * meter
+  expect game.app.ghost is none and not game.screen().contains("your best")
+  game.press("lt")
+  expect game.app == usual
+  game.expect_to_show(["Level with your best"])
+}
+
+test "with the marker on the ridge or past it, v leaves 5 m to go" {
+  var game = Game.new(seed: 186)
+  game.press("l{right.repeat(each(58, 59, 100))}v")
+  game.skip(1m)
+  expect game.app.trip.rover.x == goal - 5 * meter
+  game.press("l")
+  game.expect_to_show(["with 5.0 m to go"])
+}
+
+test "v is shown only in the log, and does nothing elsewhere" {
+  _ = best_files.save(steady_win)
+  var game = Game.open(186)
+  game.press(each("", "\r", "\r?", "b", "\rl{right.repeat(30)}b", "\rl{right.repeat(30)}l"))
+  (screen, before) = (game.screen(), game.app)
+  game.press("v")
+  expect game.app == before and game.screen() == screen and not screen.contains("marker")
+}
+
+test "the log shows v beside all its other keys, in 80 by 24" {
+  var game = Game.new(seed: 186)
+  game.press("l")
+  expect game.rows().last_items(3) == [
+    "Ruts and piles around v, 116.0 m from the ridge, against the old surface",
+    "v start again 5 m before the marker",
+    "l drive on ←→ look along t try again n next field s season b bests q quit",
+  ]
+}
+
+test "after v, t, s, n and the list of bests begin at the usual start" {
+  _ = best_files.save(steady_win)
+  (keys, seed, season) = each(
+    ("t", 186, Season.winter),
+    ("s", 186, Season.summer),
+    ("n", 187, Season.winter),
+    ("b\r", 186, Season.winter),
+  )
+  var game = Game.below_the_ridge()
+  game.press("l{keys}")
+  expect game.app.trip == Trip.new(u32(seed), season) and game.app.trip.rover.x == start
+}
+
+test "reaching the ridge after v sets no best, and leaves mine as it was" {
+  has_best = each(false, true)
+  if has_best { _ = best_files.save(steady_win) }
+  var game = Game.new(seed: 186)
+  (files, bests) = (Fs.files, game.app.bests)
+  game.press("l{right.repeat(100)}v")
+  while game.app.trip.outcome() is none {
+    game.app.trip.controls = careful_controls(game.app.trip, pair_choices)
+    game.skip(500ms)
+  }
+
+  game.press("l")
+  game.expect_to_show([
+    "You reached the sunny ridge",
+    if has_best { "Best 3:25.04 in summer." } else { "No best yet." },
+  ])
+  expect Fs.files == files and game.app.bests == bests and game.app.verdict is none
+}
+
 test "it draws at any size" {
   var game = Game.new((each(0, 1, 30, 200), each(0, 1, 2, 9, 60)))
   game.press("dddddddddd")
@@ -729,11 +875,17 @@ test "no key gives a run more daylight, except by starting another" (choices: Ch
   for choice in choices {
     var paused = copy game.app.trip
     events = game.session.active_events()
-    game.session.send_event(events[choice % events.size])
+    event = events[choice % events.size]
+    origin = match (game.app.screen, event) {
+      (:log(focus), :key(:char('v' | 'V'), _)) => origin_before(focus * column_width)
+      else => start
+    }
+
+    game.session.send_event(event)
     _ = game.screen()
     now = game.app.trip
     paused.controls = now.controls
-    expect now == paused or now == Trip.new(game.app.seed, now.season)
+    expect now == paused or now == Trip.new(game.app.seed, now.season, origin)
     game.wait(40ms)
   }
 }
