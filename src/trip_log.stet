@@ -31,8 +31,7 @@ pub fn show(trip: Trip, seed: u32, focus: Int, bests: Bests, verdict: Verdict?) 
   ui.canvas(height: :fixed(7), (edit frame) => {
     title = "Trip log, field {seed}, in {trip.season.name}. "
     frame.put_row(1, 0, [bold(title), plain(headline(trip))])
-    standing = if verdict is some(how) { "{win_line(trip.ticks, how)} " } else { "" }
-    frame.put_row(1, 1, [bold(standing), plain(best_line(bests, seed))])
+    frame.put_row(1, 1, [bold(standing(trip, verdict)), plain(best_line(bests, seed))])
     draw_distances(edit frame, trip)
     frame.put_row(1, 6, [unreadable_line(bests, seed)])
   })
@@ -48,6 +47,15 @@ pub fn headline(trip: Trip) -> Text {
     some(:nightfall) => "Night fell with {meters(trip.distance_left())} to go."
     none => "It's {trip.clock()}, with {meters(trip.distance_left())} to go."
   }
+}
+
+// How this run compares with the best, or why it can't.
+fn standing(trip: Trip, verdict: Verdict?) -> Text {
+  if not trip.is_from_usual_start() {
+    return "Started {meters(goal - trip.rover.origin)} from the ridge. Not timed. "
+  }
+
+  if verdict is some(how) { "{win_line(trip.ticks, how)} " } else { "" }
 }
 
 // A bar for the distance traveled, and one for how far each pair's turns should have taken it.

@@ -728,7 +728,7 @@ test "v starts again at noon, 5 m before the deepest rut" {
   expect game.app.trip.rover.contacts(game.app.trip.field).map(contact => contact.ground)
     == [Ground.rock, :rock, :drift]
   game.press("l")
-  game.expect_to_show(["in winter", "12.4 m to go", "No ruts"])
+  game.expect_to_show(["in winter", "Started 12.4 m from the ridge", "12.4 m to go", "No ruts"])
   expect game.rows()[2] == "Traveled 0.0 m"
 }
 
@@ -771,10 +771,11 @@ test "v follows the marker, and I can back up past where I started" {
   game.press("l{left.repeat(4)}")
   game.skip(10s)
   game.press("l")
-  game.expect_to_show(["67.2 m to go"])
+  game.expect_to_show(["67.2 m to go", "Started 61.0 m from the ridge"])
   expect game.rows()[2].starts_with("Traveled 6.2 m")
   game.press("tl")
   game.expect_to_show(["116.0 m to go"])
+  expect not game.screen().contains("Started")
 }
 
 test "at or behind the usual start v is t, and further along there's no ghost" {
@@ -850,9 +851,19 @@ test "reaching the ridge after v sets no best, and leaves mine as it was" {
   game.press("l")
   game.expect_to_show([
     "You reached the sunny ridge",
+    "Started 5.0 m from the ridge. Not timed.",
     if has_best { "Best 3:25.04 in summer." } else { "No best yet." },
   ])
   expect Fs.files == files and game.app.bests == bests and game.app.verdict is none
+}
+
+test "the longest line about where I started fits in 80 columns" {
+  prevent_saving(:no_home)
+  var game = Game.new(seed: 186)
+  game.drive_steady()
+  game.press("ltl{right.repeat(3)}vl")
+  expect game.rows()[1]
+    == "Started 115.0 m from the ridge. Not timed. Best 3:25.04 in autumn, not saved."
 }
 
 test "it draws at any size" {

@@ -63,6 +63,10 @@ fn main() {
   wait_for(terminal, edit screen, "186  3:25.04  summer")
   terminal.add("\r".bytes)
   wait_for(terminal, edit screen, "m behind your best")
+
+  // v, with the marker as far right as it goes.
+  terminal.add("l{"d".repeat(70)}vl".bytes)
+  wait_for(terminal, edit screen, "Started 5.0 m from the ridge. Not timed. Best 3:25.04")
   terminal.add("q".bytes)
 
   // Read to the end, since it can't end while the terminal's buffer is full.
