@@ -72,6 +72,9 @@ pub fn App.scroll_log(edit self, columns: Int) {
 
 // Starts a new afternoon on untouched sand.
 pub fn App.start_over(edit self, seed: u32, season: Season, origin: Int = start) {
+  claim @seed == seed and @trip == Trip.new(seed, season, origin)
+  claim (@ghost is not none) == (origin == start and @bests.on(seed) is not none)
+
   @bests.read(seed)
   trip = Trip.new(seed, season, origin)
   ghost = if trip.is_from_usual_start() {
@@ -85,5 +88,8 @@ pub fn App.start_over(edit self, seed: u32, season: Season, origin: Int = start)
 
 // Starts this field again, a little before the column `focus`.
 pub fn App.start_before(edit self, focus: Int) {
+  claim @seed == old @seed
+  claim @trip == Trip.new(@seed, (old @trip).season, origin_before(focus * column_width))
+
   @start_over(@seed, @trip.season, origin_before(focus * column_width))
 }

@@ -30,6 +30,9 @@ pub type Rover {
   pub readonly traveled: Size = 0,
   pub readonly wheels: [Wheel; 3],
 }
+  // It only gets anywhere by traveling there.
+  claim (@x - @origin).abs() <= @traveled
+  claim every method { @origin == old @origin }
 
 pub fn Rover.new(x: Int) -> Rover {
   claim result.x == x and result.origin == x and result.speed == 0 and result.traveled == 0

@@ -25,18 +25,37 @@ pub type Trip {
   claim @ticks <= @season.afternoon_ticks()
   // Nothing buys a run more daylight than it began with.
   claim every method { @season == old @season and @ticks >= old @ticks }
+  // Nor can a run from further along come to pass for one from the usual start.
+  claim every method { @rover.origin == old @rover.origin }
 
 // How far before a place the rover starts, to have another go at it.
 const run_up = 5 * meter
 
 // Where to start for another go at `place`. That's never behind the usual start, and always leaves
 // a whole run-up to the ridge.
-pub fn origin_before(place: Int) -> Int { max(min(place, goal) - run_up, start) }
+pub fn origin_before(place: Int) -> Int {
+  claim 5_000_000 <= goal - result <= 116_000_000
+  claim result
+    == if place >= goal {
+      goal - 5_000_000
+    } else if place - 5_000_000 <= start {
+      start
+    } else {
+      place - 5_000_000
+    }
+
+  max(min(place, goal) - run_up, start)
+}
 
 // The rover starts at `origin`.
 pub fn Trip.new(seed: u32, season: Season, origin: Int = start) -> Trip {
+  require origin < goal
   claim result.season == season and result.ticks == 0 and result.outcome() is none
   claim result.rover == Rover.new(origin) and result.hole is none
+  claim result.controls.throttle == 0 and result.controls.powered == [true; 3]
+
+  // The field owes nothing to where the rover is put.
+  claim result.field == dunes.generate(seed)
 
   Trip { season, field: dunes.generate(seed), rover: Rover.new(origin) }
 }

@@ -1,6 +1,7 @@
 // A run from the usual start that reached the ridge, and how it is written down.
 import bytes { Bytes }
 import crc
+import ./dunes { goal }
 import ./recording { Recording }
 import ./season { Season }
 import ./trip { Trip }
@@ -23,6 +24,10 @@ pub fn Win.of(seed: u32, trip: Trip) -> Win? {
       and win.ticks == trip.ticks
       and win.recording == trip.recording
   }
+
+  // A win has crossed the whole field.
+  claim result is none
+    or (trip.rover.origin == goal - 116_000_000 and trip.rover.traveled >= 116_000_000)
 
   // A shorter run would beat a real crossing, and its ghost would set off from the wrong place.
   if trip.outcome() != :arrived or not trip.is_from_usual_start() { return none }
