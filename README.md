@@ -25,6 +25,7 @@ second. On a slower link it slows down, clock and all.
 | 1 2 3 | Switch the rear, middle or front pair on or off |
 | 4 | Switch every pair on |
 | l | The trip log. There, ← → look along the ground, t tries again and n goes to the next field |
+| v | In the trip log, start this field again 5 m before the marker |
 | s | The next season. It works on the opening briefing, and in the trip log, where it starts the field over |
 | b | Your bests, from the same two screens. There, ↑ ↓ choose, enter starts that field and escape goes back |
 | ? (or p) | Pause, and show the help |
@@ -47,10 +48,15 @@ The trip log sets the distance traveled beside each pair's turns, marks churned 
 of the field, and shows the ruts and piles close up. "Spun away" is a net figure: it's how far a pair's
 turns exceed the distance traveled, so slip against the rover's motion can offset slip with it.
 
+The log's marker, `v`, opens on your deepest rut, or on the rover if there's none. Press v to start
+again 5 m before it, at noon and on untouched sand. You never start nearer the ridge than 5 m, or behind
+the usual start. A run from further along is practice: it has no ghost and can't be a best, and its log
+says how far out you began.
+
 ## Bests and the ghost
 
-Each field keeps your fastest win, in any season. From the next run on, a pale, shaded ghost repeats
-it, and the dashboard says how far ahead of it or behind it you are.
+Each field keeps your fastest win from the usual start, in any season. From the next run on, a pale,
+shaded ghost repeats it, and the dashboard says how far ahead of it or behind it you are.
 
 A best is saved the moment you arrive, in a file such as `186.best` for field 186. The folder is
 `$XDG_DATA_HOME/six-wheels` if that variable is set, or else `%LOCALAPPDATA%\six-wheels`, or else
@@ -81,8 +87,8 @@ The numbers are those of the rules in NOTES.md.
    grip and resistance each kind of ground gives are only tested.
 4. A pair that's off has no pull, never starts to spin, and can only spin down. The pairs that are on
    share all the power equally. A tick uses the controls as they were set, and doesn't change them.
-5. A run is won exactly when the rover reaches the ridge, 116 m from the start. Each tick uses up
-   daylight, and after the ridge or the season's six, four or three minutes of ticks, a tick changes
+5. A run is won exactly when the rover reaches the ridge, 116 m from the usual start. Each tick uses
+   up daylight, and after the ridge or the season's six, four or three minutes of ticks, a tick changes
    nothing.
 6. The odometer starts at zero and is exact, backing up included. In each tick, a pair turns by the
    rover's movement plus its own slip, so the two differ by no more than it slipped. How fast a pair
@@ -100,7 +106,8 @@ And these hold for the advice:
 And these for seasons, bests and the ghost:
 
 11. A win is counted just once, on the tick when the rover arrives, with that run's time, season and
-    recorded controls. What's written for it reads back the same, and never as another field's. The
+    recorded controls. It's counted only if the run began at the usual start, and so has traveled at
+    least 116 m. What's written for it reads back the same, and never as another field's. The
     contents worked out for a field's file change only for a faster win, and never if the file can't be
     read. While a game is open, a best that it knows of is only ever replaced by a faster one. Only the
     function that saves a best can change a file. That it writes those contents, and that two games or a
@@ -111,6 +118,14 @@ And these for seasons, bests and the ghost:
     is repeated exactly, in step with your clock, is only tested.
 13. A run's season never changes, and its clock never goes back. That a key only ever replaces a run
     with a fresh one is only tested.
+
+And this for starting further along:
+
+14. Starting before a place puts the rover 5 m before it, but between 5 and 116 m from the ridge. It's
+    noon on the same field in the same season, and the sand is just as that field is always laid out.
+    The rover is at rest and in no hole, with the brakes on and every pair on. A run begins with a ghost
+    just when it's from the usual start and the field has a best. That v does this for the place that the
+    marker shows, and that the brakes then hold, are only tested.
 
 No claim covers the keys, what's drawn on the screen or the layout of a field.
 
@@ -124,6 +139,9 @@ No claim covers the keys, what's drawn on the screen or the layout of a field.
 - Holes. On generated drives, the line begins "Dug in!" from the tick when the rover digs in, and
   doesn't say to keep going for 17 seconds at under 0.3 m/s. The brakes, the help and the log don't end
   a hole, and starting over does.
+- Starting further along. On generated fields, the brakes hold at every tenth of a meter, and from
+  generated starts a careful driver arrives in winter, and one who follows the advice in autumn. That a
+  run from the usual start is unchanged (rule 15) is tested on examples, such as an old saved best.
 - Each key, and that a pause or the end of the run leaves the run as it was.
 - Saving, on a simulated disk: games that save at once, a kill, a power cut, a full disk, a signal
   during a save, and a file that's cut short or has any bit changed. A checksum finds damage. It
@@ -134,10 +152,10 @@ No claim covers the keys, what's drawn on the screen or the layout of a field.
   drawn only over the sky. A best holds just the controls, so a change to the dunes or the driving
   would send saved ghosts astray, and a test of one saved file watches for that.
 - Fairness (rules 7 and 10). On generated fields, a careful driver arrives in every season, and
-  flooring it does in none. One who follows the advice arrives in summer and autumn. One who also keeps
-  every gauge out of the yellow is slower, and in autumn runs out of daylight on about 4 fields in
-  10,000. On three fields in autumn, no steady throttle gets across, though on about one field in a
-  hundred, a steady 5 does.
+  flooring it does in none. One who follows the advice arrives in summer and autumn, though a wider
+  search found that about 1 autumn run in 25,000 is too slow. One who also keeps every gauge out of the
+  yellow is slower, and in autumn runs out of daylight on about 4 fields in 10,000. On three fields in
+  autumn, no steady throttle gets across, though on about one field in a hundred, a steady 5 does.
 - Rocking (rule 7), where getting out means getting 3 m further on.
   - On four fields, reading the line every 0.4 seconds and doing just what it says gets out within 90
     seconds, from at least 95% of the holes that were dug for 4 seconds and 95% of those dug for 20,
