@@ -67,67 +67,63 @@ the game says so and leaves it alone, and saves no best for that field until you
 
 ## What's proved
 
-These hold for every tick of the simulation that finishes. That a tick never panics is only tested.
-The numbers are those of the rules in NOTES.md.
+The game moves in ticks, 50 to a second, and the proofs are about what a tick does. They don't cover the
+keys, what's drawn on the screen, how a field is laid out, or that a tick never crashes. Nor do they
+show that the game is fair (rules 7 and 10). Those are only tested. The numbers below are those of the
+rules in NOTES.md.
+
+For the sand and the driving:
 
 1. Sand is counted in whole units, and its total never changes.
-2. Sand moves only in columns whose middles are within 1.05 m of a spinning pair. Everywhere else, a
-   column keeps its depth and its kind of ground, except that a pair that rolls over churned sand may
-   pack it. A rut or a pile of 3 cm counts as churned, and ground that has been churned always shows
-   as churned sand, packed sand or bare rock. A pair scoops from within 20 cm of the column that
-   it's on, and the sand lands half a meter from that column, on the side away from its spin. So a
-   spinning pair can fill in an older rut, which then shows only as churned ground. That a pair
-   scoops at all, how fast, and how banks then slide are only tested.
-3. A pair's grip is worked out from its own load and the ground under it. The loads add up to the
-   rover's weight, more load never gives less grip, and no ground grips better than rock or worse than
-   churned sand. Driving, spinning and braking together never take more than a pair's grip. One that's
-   holding starts to spin exactly when its motor pulls harder than that. The body's speed changes by
-   just those forces, the slope, rolling resistance and plowing, and it moves at that speed unless an
-   end of the field stops it. How the load is shared out, the slope that a pair feels, and how much
-   grip and resistance each kind of ground gives are only tested.
+2. Sand moves only within about a meter of a spinning pair. Elsewhere the ground stays as it is, except
+   that rolling may pack churned sand. A pair scoops from beneath itself, and the sand lands half a meter
+   away, on the side away from its spin. That can fill in an older rut. But a rut or a pile of 3 cm
+   counts as churned, and stays marked as churned for the whole run. That a pair scoops at all, how
+   fast, and how banks then slide are only tested.
+3. A pair's grip comes from its own load and the ground under it, and it never drives or brakes harder
+   than that. It starts to spin exactly when its motor pulls harder. The loads add up to the rover's
+   weight, and more load never gives less grip. Rock grips best, and churned sand worst. The rover's
+   speed changes only by its wheels, the slope and the ground's drag, or by meeting an end of the field.
+   How the weight is shared out, the slope that a pair feels, and the figures for each kind of ground
+   are only tested.
 4. A pair that's off has no pull, never starts to spin, and can only spin down. The pairs that are on
-   share all the power equally. A tick uses the controls as they were set, and doesn't change them.
-5. A run is won exactly when the rover reaches the ridge, 116 m from the usual start. Each tick uses
-   up daylight, and after the ridge or the season's six, four or three minutes of ticks, a tick changes
-   nothing.
-6. The odometer starts at zero and is exact, backing up included. In each tick, a pair turns by the
-   rover's movement plus its own slip, so the two differ by no more than it slipped. How fast a pair
-   spins up, and what the trip log prints, are only tested.
+   share all the power equally, though each motor pulls less as it speeds up. A tick uses the controls
+   as you set them, and doesn't change them.
+5. A run ends just when the rover reaches the ridge, 116 m from the usual start, or when the season's
+   six, four or three minutes are up. After that, a tick changes nothing.
+6. The distance traveled starts at zero and is exact, backing up included. A pair's turns differ from it
+   by no more than that pair slipped. How fast a pair spins up is only tested.
 
-And these hold for the advice:
+For the advice:
 
-8. A hole lasts until the rover is 3 m past where it dug in, or 8 m short of it, and a run starts with
-   none. In a hole, the advice is about getting out, unless the brakes are on or every pair is off, and
-   outside one it never is. It asks for 4 just when a pair is off, and otherwise for the throttle just
-   when that isn't at 6. While the hole lasts and the controls are left alone, a request for a key
-   stays. When a hole begins, when it's time to press r, and the words of each line are only tested.
+8. A run starts in no hole. A hole lasts until the rover is 3 m past where it dug in, or 8 m short of
+   it. The advice is about getting out just while you're in one, unless the brakes are on or every pair
+   is off. It asks for 4 if a pair is off, and otherwise for a throttle of 6, either way, if that isn't
+   set. It keeps asking for a key until you change the controls or the hole ends. When a hole begins,
+   when it's time to press r, and that the advice gets you out are only tested.
 9. A tick moves the rover and the sand by the controls alone, whatever the advice is.
 
-And these for seasons, bests and the ghost:
+For seasons, bests and the ghost:
 
-11. A win is counted just once, on the tick when the rover arrives, with that run's time, season and
-    recorded controls. It's counted only if the run began at the usual start, and so has traveled at
-    least 116 m. What's written for it reads back the same, and never as another field's. The
-    contents worked out for a field's file change only for a faster win, and never if the file can't be
-    read. While a game is open, a best that it knows of is only ever replaced by a faster one. Only the
-    function that saves a best can change a file. That it writes those contents, and that two games or a
-    kill can't spoil them, are only tested.
-12. A tick moves the rover and the sand, and follows a hole, in the same way with any ghost and in any
-    season. The advice doesn't depend on the season or the time. Each tick's controls are recorded and
-    stay so, and a ghost's tick is an ordinary one with the controls recorded for it. That a whole run
-    is repeated exactly, in step with your clock, is only tested.
-13. A run's season never changes, and its clock never goes back. That a key only ever replaces a run
-    with a fresh one is only tested.
+11. Reaching the ridge counts as a win just once, and only for a run from the usual start, which has
+    traveled at least 116 m. The win has that run's time, season and controls. What's written for it
+    reads back the same, and never as another field's. Between a win and a field's best, the game
+    keeps the faster, or the older in a tie, and never picks a win over a file that it finds damaged.
+    Nothing but saving a best can change a file. It's only tested that the chosen best reaches the
+    disk, that two games or a kill can't spoil it, and that one that's "not saved" lasts from run to run.
+12. The ghost and the season make no difference to the rover, the sand or a hole, and the advice doesn't
+    depend on the season or the time. Every tick's controls are recorded, and the ghost drives by such
+    a record under the same rules as you. That it repeats this field's best from start to finish, in
+    step with your clock, is only tested.
+13. A run's season never changes, and its clock never goes back.
 
-And this for starting further along:
+For starting further along:
 
 14. Starting before a place puts the rover 5 m before it, but between 5 and 116 m from the ridge. It's
-    noon on the same field in the same season, and the sand is just as that field is always laid out.
-    The rover is at rest and in no hole, with the brakes on and every pair on. A run begins with a ghost
-    just when it's from the usual start and the field has a best. That v does this for the place that the
-    marker shows, and that the brakes then hold, are only tested.
-
-No claim covers the keys, what's drawn on the screen or the layout of a field.
+    noon on the same field in the same season, and the sand is untouched. The rover is at rest and in no
+    hole, with the brakes on and every pair on. A run has a ghost just when it's from the usual start
+    and the game knows of a best for the field. That v starts from the place that the marker shows, and
+    that the brakes then hold, are only tested.
 
 ## What's only tested
 
@@ -142,7 +138,8 @@ No claim covers the keys, what's drawn on the screen or the layout of a field.
 - Starting further along. On generated fields, the brakes hold at every tenth of a meter, and from
   generated starts a careful driver arrives in winter, and one who follows the advice in autumn. That a
   run from the usual start is unchanged (rule 15) is tested on examples, such as an old saved best.
-- Each key, and that a pause or the end of the run leaves the run as it was.
+- Each key, and that a pause or the end of the run leaves the run as it was. No key buys more daylight,
+  except by starting a fresh run.
 - Saving, on a simulated disk: games that save at once, a kill, a power cut, a full disk, a signal
   during a save, and a file that's cut short or has any bit changed. A checksum finds damage. It
   wouldn't stop a forgery.
@@ -152,10 +149,11 @@ No claim covers the keys, what's drawn on the screen or the layout of a field.
   drawn only over the sky. A best holds just the controls, so a change to the dunes or the driving
   would send saved ghosts astray, and a test of one saved file watches for that.
 - Fairness (rules 7 and 10). On generated fields, a careful driver arrives in every season, and
-  flooring it does in none. One who follows the advice arrives in summer and autumn, though a wider
-  search found that about 1 autumn run in 25,000 is too slow. One who also keeps every gauge out of the
-  yellow is slower, and in autumn runs out of daylight on about 4 fields in 10,000. On three fields in
-  autumn, no steady throttle gets across, though on about one field in a hundred, a steady 5 does.
+  flooring it does in none. One who follows the advice, looking twice a second, arrives in summer and
+  autumn, though a wider search found that about 1 autumn run in 25,000 is too slow. Looking once a
+  second, it's about 1 in 100. One who looks twice a second and keeps every gauge out of the yellow runs
+  out of daylight in autumn on about 4 fields in 10,000. On three fields in autumn, no steady throttle
+  gets across, though on about one field in a hundred, a steady 5 does.
 - Rocking (rule 7), where getting out means getting 3 m further on.
   - On four fields, reading the line every 0.4 seconds and doing just what it says gets out within 90
     seconds, from at least 95% of the holes that were dug for 4 seconds and 95% of those dug for 20,
