@@ -1,11 +1,15 @@
 // These tests run the real main on a fake terminal. Time is simulated, so waiting takes no time.
 import sockets { FakeSignals }
 import system { FakeDisk, FakeEnv, FakeLog, FakeStdin, FakeStdout }
+import tasks
 import unix { FakeTerminal }
 import extra/tui
 import ./best_files
+import ./units { ticks_per_second }
 
-with Env = FakeEnv { vars: Map.of_pairs([("XDG_DATA_HOME", "/data")]) },
+with Env = FakeEnv {
+  vars: Map.of_pairs([("XDG_DATA_HOME", "/data"), ("TERM", "xterm"), ("COLORTERM", "truecolor")]),
+},
   Fs, Disk, FileInfo, FileControl = FakeDisk.new(),
   Log = FakeLog.new(),
   Signals = FakeSignals.new(),
@@ -91,4 +95,82 @@ test "a best is kept if I quit the instant I arrive, and not a frame sooner" {
   Stdin.after(time, key)
   _ = main()
   expect best_files.load(186)?.ticks == best
+}
+
+// The link to the terminal. Between two times it carries only `rate` bytes a second, which may be
+// none, though it first accepts `room` bytes that the player doesn't see.
+type Link { slows_at: MonotonicTime, recovers_at: MonotonicTime, rate: Size, room: Size }
+
+// Returns how long the link needs to accept this much.
+fn Link.accept(edit self, bytes: Size) -> Duration {
+  now = Clock.monotonic()
+  if now < @slows_at or now >= @recovers_at { return 0s }
+  held = min(bytes, @room)
+  @room -= held
+  if held == bytes { return 0s }
+  if @rate == 0 { @recovers_at - now } else { min(1s * (bytes - held) / @rate, @recovers_at - now) }
+}
+
+shared port Wire = Link { accept }
+
+type OverWire {}
+
+OverWire is Stdout {
+  forward write, flush
+
+  fn write_unbuffered(self, data: [u8], more_ms: Int) -> Stdout.write_unbuffered {
+    delay = Wire.accept(data.size)
+    if delay > 0s { _ = tasks.sleep(delay) }
+    Stdout.write_unbuffered(data, more_ms)
+  }
+}
+
+// What Linux holds for a terminal that isn't being read, at most.
+const usual_room = 22_000
+
+// Plays field 186 in winter until a key quits. The link is slow for `time`, from 2 seconds in.
+fn play_over_link(rate: Size, time: Duration, room: Size = usual_room) -> App {
+  run_as_written()
+  slows_at = Clock.monotonic() + 2s
+  var app = App.new(186, :winter)
+  with Wire = Link { slows_at, recovers_at: slows_at + time, rate, room }, Stdout = OverWire {} {
+    _ = run_on_screen(edit app)
+  }
+
+  app
+}
+
+test "a stalled terminal holds the afternoon, and a key that I press meanwhile still pauses it" {
+  set_time_limit(120s)
+  (key, page) = each(("l", "Trip log"), ("?", "SIX WHEELS"))
+  Stdin.after(0s, "\rddddd")
+  Stdin.after(5s, key)
+  Stdin.after(195s, "q")
+  app = play_over_link(0, 183s)
+  expect app.trip.outcome() is none and "12:03" <= app.trip.clock() <= "12:07"
+  expect last_screen().contains(page)
+}
+
+test "after a stall, the run carries on from where it was, at its usual pace" {
+  later = each(0s, 4s)
+  Stdin.after(0s, "\rddddd")
+  Stdin.after(32s + later, "q")
+  app = play_over_link(0, 30s)
+  expect 2s + later <= time_used(app) <= 4s + later and app.screen is :driving
+}
+
+fn time_used(app: App) -> Duration { 1s * app.trip.ticks / ticks_per_second }
+
+test "40 seconds on a slow link use at most 8 seconds of the afternoon" {
+  set_time_limit(120s)
+  Stdin.after(0s, "\rddddd")
+  Stdin.after(42s, "q")
+  expect 2s < time_used(play_over_link(each(25_000, 12_000, 7_000), 40s)) <= 2s + 8s
+}
+
+test "40 seconds on a link that keeps up use 40 seconds of the afternoon" {
+  set_time_limit(120s)
+  Stdin.after(0s, "\rddddd")
+  Stdin.after(42_020ms, "q")
+  expect time_used(play_over_link(1_000_000, 40s)) == 2s + 40s
 }
