@@ -174,3 +174,32 @@ test "40 seconds on a link that keeps up use 40 seconds of the afternoon" {
   Stdin.after(42_020ms, "q")
   expect time_used(play_over_link(1_000_000, 40s)) == 2s + 40s
 }
+
+// How the game is being played when the link goes bad. The less that changes on the screen, the
+// longer the link's room lasts.
+data Setting { columns: Columns, rows: Rows, has_color: Bool, throttle: Notches }
+type Columns = Int where 1 <= it <= 80
+type Rows = Int where 1 <= it <= 24
+type Notches = Int where 0 <= it <= 10
+type Seconds = Int where 1 <= it <= 20
+type Room = Int where 0 <= it <= usual_room
+type Rate = Int where 1 <= it <= 50
+
+// How much of the afternoon is used during a bad spell. I quit as it ends.
+fn time_lost(setting: Setting, rate: Size, time: Duration, room: Size) -> Duration {
+  (Terminal.columns, Terminal.rows) = (setting.columns, setting.rows)
+  if not setting.has_color { Env.vars["NO_COLOR"] = "1" }
+  Stdin.after(0s, "\r{"d".repeat(setting.throttle)}")
+  Stdin.after(2s + time, "q")
+  time_used(play_over_link(rate, time, room)) - 2s
+}
+
+test "no stall costs over 2 seconds of daylight" (setting: Setting, seconds: Seconds, room: Room) {
+  set_time_limit(120s)
+  expect time_lost(setting, 0, 1s * seconds, room) <= 2s
+}
+
+test "a slower link never uses more of the afternoon" (setting: Setting, kilobytes: Rate) {
+  set_time_limit(120s)
+  expect time_lost(setting, 500 * kilobytes, 6s, 0) <= time_lost(setting, 1000 * kilobytes, 6s, 0)
+}

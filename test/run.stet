@@ -1,23 +1,12 @@
 // Types into the built program, PROGRAM, on a terminal of its own, and checks what it draws.
 //
 // Keep this to starting, a key or two and quitting. Test whole screens with a ui.Session.
-import exec
 import io
-import net
-import settings
-import tasks
 import extra/tui
 import /src/controls { Controls }
 import /src/trip { Trip }
 import /src/win { Win }
-
-// Plays the program's output on `screen`, which is a terminal emulator, until that shows `text`.
-fn wait_for(terminal: net.Conn, edit screen: tui.Pane, text: Str) {
-  while not screen.frame(0).text().contains(text) {
-    output = tasks.limit_waits(10s, () => terminal.next()) catch _ { none }
-    _ = screen.push(output else panic("it didn't show {text}, but {screen.frame(0).text()}"))
-  }
-}
+import ./program { quit, start, wait_for }
 
 // Saves a steady win on field 186, and half of one for field 7.
 fn save_bests() {
@@ -32,17 +21,7 @@ fn save_bests() {
 
 fn main() {
   save_bests()
-  program = settings.program("PROGRAM") else panic("PROGRAM isn't set")
-  options = exec.Start {
-    input: :terminal,
-    output: :terminal,
-    rows: 24,
-    columns: 80,
-    settings: [exec.EnvVar { name: "XDG_DATA_HOME", value: "data" }],
-    input_permit: exec.any_input(),
-  }
-
-  :started(child) = exec.start(program, options) else panic("it didn't start")
+  child = start(80, 24)
   terminal = Exec.stream(child, :input) else panic("it has no terminal")
   var screen = tui.Pane.new(80, 24, 0)
   wait_for(terminal, edit screen, "SIX WHEELS")
@@ -67,9 +46,5 @@ fn main() {
   // v, with the marker as far right as it goes.
   terminal.add("l{"d".repeat(70)}vl".bytes)
   wait_for(terminal, edit screen, "Started 5.0 m from the ridge. Not timed. Best 3:25.04")
-  terminal.add("q".bytes)
-
-  // Read to the end, since it can't end while the terminal's buffer is full.
-  while tasks.limit_waits(10s, () => terminal.next()) is not none {}
-  if not exec.wait_for_end(child) is :exited(0) { panic("it didn't end cleanly") }
+  quit(child, terminal)
 }

@@ -1,0 +1,37 @@
+// The built program, PROGRAM, on a terminal of its own.
+import exec
+import net
+import settings
+import tasks
+import extra/tui
+
+pub fn start(columns: u16, rows: u16) -> exec.Child {
+  program = settings.program("PROGRAM") else panic("PROGRAM isn't set")
+  options = exec.Start {
+    input: :terminal,
+    output: :terminal,
+    rows,
+    columns,
+    settings: [exec.EnvVar { name: "XDG_DATA_HOME", value: "data" }],
+    input_permit: exec.any_input(),
+  }
+
+  :started(child) = exec.start(program, options) else panic("it didn't start")
+  child
+}
+
+// Plays the program's output on `screen`, which is a terminal emulator, until that shows `text`.
+pub fn wait_for(terminal: net.Conn, edit screen: tui.Pane, text: Str) {
+  while not screen.frame(0).text().contains(text) {
+    output = tasks.limit_waits(10s, () => terminal.next()) catch _ { none }
+    _ = screen.push(output else panic("it didn't show {text}, but {screen.frame(0).text()}"))
+  }
+}
+
+pub fn quit(child: exec.Child, terminal: net.Conn) {
+  terminal.add("q".bytes)
+
+  // Read to the end, since it can't end while the terminal's buffer is full.
+  while tasks.limit_waits(10s, () => terminal.next()) is not none {}
+  if not exec.wait_for_end(child) is :exited(0) { panic("it didn't end cleanly") }
+}
