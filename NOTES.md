@@ -6,6 +6,9 @@
 - Rule 10 fails by bad luck in about 1 autumn run in 25,000, where the driver rocks for too long. That's so
   from the usual start (fields 41937 and 48710) as well as further along (field 175, from 114.6 m out).
   Mending it means changing the advice or the driving, against rule 15. Should it be mended?
+- Should rule 16 cover output that ssh, or anything else in between, has taken but not delivered? For now,
+  a stall begins when the game's own terminal stops taking output. Seeing further would mean asking the
+  terminal to answer as the game runs, and a late answer can land in the shell after quitting.
 
 ## Rules that must always hold
 1. Sand moves in whole units, and none is ever created or destroyed.
@@ -18,7 +21,8 @@
 7. The game is fair. In every season, care gets me across and flooring it digs me in. Rocking can get
    me out.
 8. While I'm in a hole, the screen never tells me to do something that works against its own way out.
-9. Advice never drives for me. The same keys at the same moments give the same run, sand and trip log.
+9. Advice never drives for me. The same keys at the same moments give the same run, sand and trip log,
+   and saved ghosts drive as they did.
 10. A driver who minds the gauges and follows the advice reaches the ridge, in summer and autumn.
 11. A best is a run that I really drove to the ridge, from the usual start. It's never lost or replaced
     by a slower one, even with two games open at once, or one killed while saving.
@@ -27,6 +31,8 @@
 13. Nothing I press buys a run more daylight than it began with.
 14. The field is the same wherever I start on it, and putting the rover there moves no sand.
 15. A run from the usual start goes exactly as it did before I could start anywhere else.
+16. A stalled terminal never costs me over 2 seconds of daylight, and a slower link never makes the clock
+    run faster.
 
 ## Other rules
 - Thrown sand may land in an older rut, and even fill it. Churned ground never looks untouched again.
@@ -37,8 +43,7 @@
   behind the usual start, it does just what t does. Every other way to start uses the usual start.
 - A run from further along has no ghost and no gap, and its log says where it started and "Not timed".
   That's so even if I back up to the usual start. The header's track still stands for the whole field.
-- The clock stops during the briefing, the help, the trip log and the list of bests, and slows with a
-  terminal that can't keep up.
+- The clock stops during the briefing, the help, the trip log and the list of bests.
 - The brakes work on every pair that isn't spinning, whether it's on or off, from the tick after it
   stops spinning. With every pair off and the throttle open, the rover coasts.
 - The screen says "Stalled" when the rover is under 0.1 m/s and, left alone, won't be going the

@@ -13,7 +13,10 @@ The afternoon lasts six minutes in summer, four in autumn and three in winter, a
 18:00 and 16:30. Nothing else differs.
 
 It's best in color, at 80 by 24 or larger. While you drive at 80 by 24, the game sends about 450 KB a
-second. On a slower link it slows down, clock and all.
+second, and at any size it sends at least 16 KB. On a slower link it slows down, clock and all. If the
+terminal stops taking output, the afternoon, the rover and the ghost wait, with at most 2 seconds unseen.
+When it comes back, the run carries on by itself, so press ? or l meanwhile if you want it paused. The game
+can't tell while something in between, such as ssh or tmux, is still taking its output for you.
 
 ## Playing
 
@@ -140,6 +143,8 @@ For starting further along:
   run from the usual start is unchanged (rule 15) is tested on examples, such as an old saved best.
 - Each key, and that a pause or the end of the run leaves the run as it was. No key buys more daylight,
   except by starting a fresh run.
+- Stalled and slow terminals (rule 16), on a simulated link, with generated sizes, colors and throttles.
+  One stall is tested on a real terminal.
 - Saving, on a simulated disk: games that save at once, a kill, a power cut, a full disk, a signal
   during a save, and a file that's cut short or has any bit changed. A checksum finds damage. It
   wouldn't stop a forgery.
@@ -177,4 +182,4 @@ For starting further along:
 | hole | Whether the rover is dug in, and what to do now to get out |
 | picture, camera, landscape, scene | The view from the side |
 | dashboard, advice, trip_log, briefing, best_lines, best_list | The rest of what's on the screen |
-| app, view, main | The screens, the keys and the terminal |
+| app, view, pace, main | The screens, the keys and the terminal |

@@ -99,16 +99,24 @@ test "a best is kept if I quit the instant I arrive, and not a frame sooner" {
 
 // The link to the terminal. Between two times it carries only `rate` bytes a second, which may be
 // none, though it first accepts `room` bytes that the player doesn't see.
-type Link { slows_at: MonotonicTime, recovers_at: MonotonicTime, rate: Size, room: Size }
+type Link {
+  slows_at: MonotonicTime,
+  recovers_at: MonotonicTime,
+  rate: Size,
+  room: Size,
+  busy_until: MonotonicTime = MonotonicTime.distant_past(),
+}
 
-// Returns how long the link needs to accept this much.
+// Returns how long the link needs to accept this much, after all that it was given before.
 fn Link.accept(edit self, bytes: Size) -> Duration {
   now = Clock.monotonic()
   if now < @slows_at or now >= @recovers_at { return 0s }
   held = min(bytes, @room)
   @room -= held
   if held == bytes { return 0s }
-  if @rate == 0 { @recovers_at - now } else { min(1s * (bytes - held) / @rate, @recovers_at - now) }
+  time = if @rate == 0 { forever } else { 1s * (bytes - held) / @rate }
+  @busy_until = min(max(@busy_until, now) + time, @recovers_at)
+  @busy_until - now
 }
 
 shared port Wire = Link { accept }
@@ -201,5 +209,7 @@ test "no stall costs over 2 seconds of daylight" (setting: Setting, seconds: Sec
 
 test "a slower link never uses more of the afternoon" (setting: Setting, kilobytes: Rate) {
   set_time_limit(120s)
-  expect time_lost(setting, 500 * kilobytes, 6s, 0) <= time_lost(setting, 1000 * kilobytes, 6s, 0)
+  time = 6_020ms  // This is between two frames, so that the q can't tie with one.
+  expect time_lost(setting, 500 * kilobytes, time, 0)
+    <= time_lost(setting, 1000 * kilobytes, time, 0)
 }

@@ -6,12 +6,10 @@ import ./best_list
 import ./briefing
 import ./controls { Controls }
 import ./dashboard { bold, key_line }
+import ./pace { frame_time, ticks_per_frame, wait_for_terminal }
 import ./scene
 import ./trip { Trip }
 import ./trip_log
-import ./units { ticks_per_second }
-
-const ticks_per_frame = 2
 
 // How long the end of a run stays on the screen before the log opens.
 const time_to_linger = 3s
@@ -66,7 +64,7 @@ fn driving_screen(edit app: App) {
       ("q", "quit"),
     ])
     driving_keys(edit app.trip.controls)
-    if ui.every("frame", 1s * ticks_per_frame / ticks_per_second) {
+    if ui.every("frame", frame_time) and wait_for_terminal() {
       for _ in 0..ticks_per_frame { app.step() }
     }
   } else {

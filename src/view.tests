@@ -1,4 +1,5 @@
 // A Session runs the view with no terminal.
+import screen_io { ScreenIo }
 import system { FakeDisk, FakeEnv, FakeLog }
 import ./best_files
 import ./best_lines { run_time }
@@ -9,11 +10,21 @@ import ./pilots { careful_controls, drive, hold, late_win, pair_choices }
 import ./season { Season }
 import ./trip { origin_before }
 import ./win { Win }
-import ./units { meter, millimeter }
+import ./units { meter, millimeter, ticks_per_second }
+
+// The view only asks whether the terminal has kept up, and this one always has.
+type QuickTerminal {}
+
+QuickTerminal is ScreenIo {
+  forward size, palette, is_full_screen, hold, release, write, read, wait_for_resize, suspend
+
+  fn draw(self, _text: Str) -> ScreenIo.draw { :done }
+}
 
 with Env = FakeEnv { vars: Map.of_pairs([("XDG_DATA_HOME", "/data")]) },
   Fs, Disk, FileInfo, FileControl = FakeDisk.new(),
-  Log = FakeLog.new()
+  Log = FakeLog.new(),
+  ScreenIo = QuickTerminal {}
 
 const right = "\x1b[C"
 const left = "\x1b[D"
