@@ -5,6 +5,7 @@ import tasks
 import unix { FakeTerminal }
 import extra/tui
 import ./best_files
+import ./pilots { late_win }
 import ./units { ticks_per_second }
 
 with Env = FakeEnv {
@@ -95,6 +96,55 @@ test "a best is kept if I quit the instant I arrive, and not a frame sooner" {
   Stdin.after(time, key)
   _ = main()
   expect best_files.load(186)?.ticks == best
+}
+
+const saved_file = "/data/six-wheels/186.best"
+const steady_win = late_win(0s)
+
+// Wins on field 186 after `delay` on the brakes, while its file is empty, and goes on to the next
+// field. The file then becomes `replacement`, and I quit by `key`. Returns the exit status.
+fn quit_with_unsaved_best(delay: Duration, replacement: List<u8>?, key: Str) -> u8 {
+  run_as_written()
+  (Terminal.columns, Terminal.rows) = (10, 8)
+  Env.arguments = ["--field", "186"]
+  Fs.files[saved_file] = []
+  Stdin.after(1s, "\r")
+  Stdin.after(1_010ms + delay, "ddddd")
+  Stdin.after(220s, "n")
+  Stdin.after(222s, key)
+  (status, _) = tasks.all(
+    () => main(),
+    () => {
+      _ = tasks.sleep(221s)
+      _ = Fs.files.swap_remove(saved_file)
+      if replacement is some(contents) { Fs.files[saved_file] = contents }
+    },
+  )
+
+  status
+}
+
+test "quitting saves a best once its unreadable file is deleted" {
+  set_time_limit(120s)
+  (key, status) = each(("q", 0), ("\x03", 130))
+  expect quit_with_unsaved_best(0s, none, key) == status and Log.lines == []
+  expect best_files.load(186) == steady_win
+
+  var next = App.new(186, :summer)
+  next.start_over(186, :summer)
+  expect next.bests.on(186)?.is_saved == true and next.ghost?.win.ticks == 10_252
+}
+
+test "quitting leaves an unreadable file alone, and says that the best wasn't saved" {
+  set_time_limit(120s)
+  expect quit_with_unsaved_best(0s, some([]), "q") == 0 and Fs.files[saved_file] == []
+  expect Log.lines == ["six-wheels: couldn't save the best for field 186"]
+}
+
+test "quitting leaves a faster best that another game has saved, and says nothing" {
+  set_time_limit(120s)
+  expect quit_with_unsaved_best(10s, steady_win.encode(), "q") == 0 and Log.lines == []
+  expect best_files.load(186) == steady_win
 }
 
 // The link to the terminal. Between two times it carries only `rate` bytes a second, which may be
