@@ -5,8 +5,9 @@ import tasks
 import unix { FakeTerminal }
 import extra/tui
 import ./best_files
-import ./pilots { late_win }
+import ./pilots { late_run, late_win }
 import ./units { ticks_per_second }
+import ./win { Win }
 
 with Env = FakeEnv {
   vars: Map.of_pairs([("XDG_DATA_HOME", "/data"), ("TERM", "xterm"), ("COLORTERM", "truecolor")]),
@@ -145,6 +146,79 @@ test "quitting leaves a faster best that another game has saved, and says nothin
   set_time_limit(120s)
   expect quit_with_unsaved_best(10s, steady_win.encode(), "q") == 0 and Log.lines == []
   expect best_files.load(186) == steady_win
+}
+
+const seeds: [u32; 3] = [7, 42, 186]
+
+// Saving doesn't replay a run, so these can stand for wins on any field.
+const fast = late_run(0s, :summer)
+const slow = late_run(10s, :summer)
+const slow_in_autumn = late_run(10s, :autumn)
+const runs = [fast, slow, slow_in_autumn]
+
+fn win_on(seed: u32, choice: Choice) -> Win {
+  Win.of(seed, runs[choice]) else panic("each of them arrives")
+}
+
+type Choice = Int where 0 <= it < 3
+type File = missing | damaged | holding(Choice)
+
+// The win that I couldn't save on a field, if any, and what has become of its file since.
+data History { mine: Choice?, file: File }
+
+table Place | keys: Str {
+  briefing  | ""
+  driving   | "\r"
+  help      | "\r?"
+  log       | "\rln"
+  list      | "b"
+}
+
+type Exit = q | ctrl_c | hangup
+
+test "however the game ends, each best is saved, beaten or reported" (
+  histories: [History; 3],
+  is_disk_full: Bool,
+  place: Place,
+  exit: Exit,
+) {
+  run_as_written()
+  (Terminal.columns, Terminal.rows) = (10, 8)
+  var app = App.new(186, :summer), expected_files = Map<Text, List<u8>>(), warnings = List<Text>()
+  for index, history in histories {
+    seed = seeds[index]
+    path = "/data/six-wheels/{seed}.best"
+    Fs.files[path] = []
+    mine = history.mine.map(choice => win_on(seed, choice))
+    if mine is some(win) { _ = app.bests.add(win) }
+    match history.file {
+      :missing => _ = Fs.files.swap_remove(path)
+      :damaged => {}
+      :holding(choice) => Fs.files[path] = win_on(seed, choice).encode()
+    }
+
+    if Fs.files.get(path) is some(contents) { expected_files[path] = contents }
+    win = mine else continue
+    if history.file is :holding(choice) and runs[choice].ticks <= win.ticks { continue }
+    if history.file is :damaged or is_disk_full {
+      warnings.push("six-wheels: couldn't save the best for field {seed}")
+    } else {
+      expected_files[path] = win.encode()
+    }
+  }
+
+  if is_disk_full { Fs.free_bytes = 0 }
+  Stdin.after(0s, place.keys)
+  match exit {
+    :q => Stdin.after(100ms, "q")
+    :ctrl_c => Stdin.after(100ms, "\x03")
+    :hangup => Signals.after(100ms, :hup)
+  }
+
+  changes = Fs.changes_tried
+  _ = run_on_screen(edit app)
+  expect Fs.files == expected_files and Log.lines == warnings
+  if histories.all(history => history.mine is none) { expect Fs.changes_tried == changes }
 }
 
 // The link to the terminal. Between two times it carries only `rate` bytes a second, which may be

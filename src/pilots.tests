@@ -78,10 +78,14 @@ pub fn drive(seed: u32, season: Season, pilot: fn(Trip) -> Controls, origin: Int
 // On field 186, this gets across in 3:25.04.
 pub const steady = Controls { throttle: 5 }
 
-// A win on field 186, which waits on the brakes for `delay` and then drives steady.
-pub fn late_win(delay: Duration, season: Season = :summer) -> Win {
+// A run on field 186, which waits on the brakes for `delay` and then drives steady.
+pub fn late_run(delay: Duration, season: Season) -> Trip {
   var trip = Trip.new(186, season)
   hold(edit trip, Controls {}, delay)
   hold(edit trip, steady, 206s)
-  Win.of(186, trip) else panic("it started too late")
+  trip
+}
+
+pub fn late_win(delay: Duration, season: Season = :summer) -> Win {
+  Win.of(186, late_run(delay, season)) else panic("it started too late")
 }
