@@ -33,6 +33,7 @@
 15. A run from the usual start goes exactly as it did before I could start anywhere else.
 16. A stalled terminal never costs me over 2 seconds of daylight, and a slower link never makes the clock
     run faster.
+17. Quitting never loses a best that can be saved, nor overwrites a faster or unreadable one.
 
 ## Other rules
 - Thrown sand may land in an older rut, and even fill it. Churned ground never looks untouched again.
@@ -76,7 +77,10 @@
 - A win is compared with the best as it is when I arrive, even if another game has only just set it.
   The ghost is the best as it was when the run began.
 - A best that can't be saved counts until I quit, and is marked "not saved". Each later win on that
-  field tries to save it again. A save waits up to 5 seconds for another game's, and then gives up.
+  field tries to save it again, and so does quitting. A save waits up to 5 seconds for another game's,
+  and then gives up.
+- A signal that ends the game, such as a closed terminal's, counts as quitting. Quitting says nothing
+  about a best if one that's as fast is already on disk, and with nothing unsaved it writes nothing.
 - Saved data that can't be read is left as it is, so no best can be saved for that field until I remove
   it. The briefing, the log and the list of bests say which field it is, whichever field I'm on.
 - The ghost drives on sand of its own, so it sinks where I sank then, and not in today's ruts.

@@ -67,6 +67,8 @@ A best is saved the moment you arrive, in a file such as `186.best` for field 18
 
 If a best can't be saved, it's marked "not saved", and counts until you quit. If a file can't be read,
 the game says so and leaves it alone, and saves no best for that field until you move or delete it.
+Quitting tries once more to save every "not saved" best. For each that still fails, it prints a line such
+as "six-wheels: couldn't save the best for field 186" on standard error. The exit status is the same.
 
 ## What's proved
 
@@ -148,6 +150,7 @@ For starting further along:
 - Saving, on a simulated disk: games that save at once, a kill, a power cut, a full disk, a signal
   during a save, and a file that's cut short or has any bit changed. A checksum finds damage. It
   wouldn't stop a forgery.
+- That quitting saves or reports each "not saved" best (rule 17), with generated wins and files.
 - How a win compares with the best, against a list of every win in two games. The list of bests and
   the wording are tested on examples.
 - The ghost. On generated fields, it's where the rover was at every tick. In generated scenes, it's

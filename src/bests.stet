@@ -64,14 +64,30 @@ pub fn Bests.add(edit self, win: Win) -> Verdict {
   @read(win.seed)
   verdict = judge(win, @on(win.seed))
   @consider(win, is_saved: false)
+  @save(win.seed)
+  verdict
+}
 
-  best = @on(win.seed) else panic("a field that was won has a best")
-  found = best_files.save(best.win.value) catch _ { return verdict }
+// The fields whose bests are "not saved", in order.
+pub fn Bests.unsaved(self) -> List<u32> { @fields().filter(seed => @on(seed)?.is_saved == false) }
+
+// Tries once more to save each of those.
+pub fn Bests.save_unsaved(edit self) {
+  for seed in @unsaved() {
+    // If another game has saved one that's as fast, nothing is lost, even where a save would fail.
+    @read(seed)
+    if @on(seed)?.is_saved == false { @save(seed) }
+  }
+}
+
+// If it can't be saved, the field's best stays as it was.
+fn Bests.save(edit self, seed: u32) {
+  best = @on(seed) else panic("a field that was won has a best")
+  found = best_files.save(best.win.value) catch _ { return }
   @consider(best.win.value, is_saved: true)
 
   // Another game may have saved a win in the moment since the file was read.
   if found is some(other) { @consider(other, is_saved: true) }
-  verdict
 }
 
 fn Bests.consider(edit self, win: Win, is_saved: Bool) {

@@ -28,13 +28,22 @@ const random_fields = 10_000
 // How long the program has to finish after a signal such as SIGTERM.
 const time_to_stop = 5s
 
-// Takes over the terminal, runs the view until it ends, and then puts the terminal back.
+// Takes over the terminal, runs the view until it ends, saves what's left to save, and then puts
+// the terminal back.
 fn run_on_screen(edit app: App) -> ui.Ending {
   (ending, received) = terminal.full_screen(time_to_stop, screen => with ScreenIo = screen.io() {
-    ui.run(edit app, (edit draft, edit provider) => with ui.View = edit provider {
+    ending = ui.run(edit app, (edit draft, edit provider) => with ui.View = edit provider {
       view.show(edit draft)
     })
+
+    // While the terminal is still ours, a second Ctrl-C can't cut this short.
+    as_cleanup(() => app.bests.save_unsaved())
+    ending
   })
+
+  for seed in app.bests.unsaved() {
+    Log.line("six-wheels: couldn't save the best for field {seed}")
+  }
 
   // If a signal stopped the program, it exits by that signal once main has returned.
   if received is some(signal) { Signals.exit_with_signal(signal) }
