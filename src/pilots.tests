@@ -56,7 +56,7 @@ pub fn as_told(take controls: Controls, line: Str) -> Controls {
   if line.contains("Press 4") { controls.powered = every_pair }
   if line.contains("Press r") { controls.reverse() }
   if line.cut_text("throttle to ").1 is some(setting) {
-    notch = setting.trim_chars(".").to_int() else panic("{line} gives no number")
+    notch = setting.cut('.').0.to_int() else panic("{line} gives no number")
     controls.throttle = notch
   }
 

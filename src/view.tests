@@ -6,7 +6,7 @@ import ./best_lines { run_time }
 import ./dunes { goal, start }
 import ./field { column_width }
 import ./ground { Ground }
-import ./pilots { careful_controls, drive, hold, late_win, pair_choices }
+import ./pilots { as_told, careful_controls, drive, hold, late_win, pair_choices }
 import ./season { Season }
 import ./trip { origin_before }
 import ./win { Win }
@@ -311,6 +311,64 @@ test "trying again or going to the next field ends a hole" {
     expect game.line() == ""
     game.wait(200ms)
   }
+}
+
+const hint = " Still stuck? Press ? for another way."
+
+// Lets time pass until the run has lasted this long.
+fn Game.skip_to(edit self, time: Duration) { @skip(time - 1s * @app.trip.ticks / ticks_per_second) }
+
+// Lets time pass until the rover digs in, and returns when that was.
+fn Game.dig_in(edit self) -> Duration {
+  while @app.trip.hole is none and @app.trip.outcome() is none { @app.step() }
+  1s * @app.trip.ticks / ticks_per_second
+}
+
+test "after 90 seconds in a hole the line points to the help, and a new hole counts from zero" {
+  var game = Game.open(42)
+  game.press("\r{right.repeat(10)}")
+  expect game.dig_in() == 9240ms
+  if each(false, true) {
+    game.press("?")
+    game.wait(1m)
+    game.press("?")
+  }
+
+  game.skip_to(98s)
+  expect game.line() == "Dug in! Set the throttle to 6."
+  game.skip_to(100s)
+  expect game.line() == "Dug in! Set the throttle to 6.{hint}"
+  game.press("2")
+  expect game.line() == "Dug in! Press 4 to switch every pair on.{hint}"
+
+  game.expect_to_be_talked_out()
+  game.press(right.repeat(20))
+  _ = game.dig_in()
+  for _ in 0..=89 {
+    expect game.line() == "Dug in! Set the throttle to 6."
+    game.skip(1s)
+  }
+
+  expect game.line().ends_with(hint)
+}
+
+test "a driver whom the line keeps rocking is pointed to the help" {
+  var game = Game.open(281)
+  game.press("\r{right.repeat(5)}")
+  expect game.dig_in() == 167_840ms
+  game.skip(4s)
+  first = game.app.trip.ticks
+  for tick in first..259 * ticks_per_second {
+    if (tick - first) % 40 == 0 {  // every 0.8 seconds
+      line = game.line()
+      game.app.trip.controls = as_told(game.app.trip.controls, line)
+    }
+
+    if tick == 257 * ticks_per_second { expect not game.line().contains("Still stuck?") }
+    game.app.step()
+  }
+
+  expect game.line().starts_with("Dug in!") and game.line().ends_with(hint)
 }
 
 test "the log pauses the run, which goes on with its ruts as they were" {
