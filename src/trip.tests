@@ -344,6 +344,28 @@ test "whatever I do, the line is about getting out for just as long as I'm in a 
   }
 }
 
+test "whatever I do, the line points to the help just when a hole has lasted 90 seconds" (
+  seed: u32,
+) {
+  var rng = random.new(seed), dug_in_at = 0
+  var trip = Trip.new(seed, :summer, rng.between(start, goal - 10 * meter))
+  while trip.outcome() is none {
+    // Flooring it keeps a hole going, and backing up for long enough ends one.
+    trip.controls = Controls { throttle: [10, 10, 6, 6, 0, -5, -6][rng.below(7)] }
+    if rng.chance(0.2) { trip.controls.powered = per_pair(_ => rng.chance(0.5)) }
+    for _ in 0..rng.between(1, 30 * ticks_per_second) {
+      spot = trip.hole?.spot
+      trip.step()
+      if trip.hole?.spot != spot { dug_in_at = trip.ticks }
+      if trip.hole is none { continue }
+
+      line = line_for(trip)
+      expect line.ends_with(". Still stuck? Press ? for another way.")
+        == (line.starts_with("Dug in!") and trip.ticks - dug_in_at >= 90 * ticks_per_second)
+    }
+  }
+}
+
 test "a rover that's getting nowhere is never left without advice" (seed: u32) {
   var rng = random.new(seed)
   fresh = Trip.new(seed, :autumn)
