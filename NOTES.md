@@ -59,6 +59,8 @@
 - It asks for r once I've backed up by 1, 0.7 or 0.5 m, by turns, or once a swing either way has had
   1.2 seconds and is under 0.3 m/s. But it lets a slow charge go on if that will get out within 15
   seconds. It goes on asking until I change the controls or the hole ends.
+- A hole's 90 seconds before "Still stuck?" include time on the brakes or with every pair off, and not
+  time with the clock stopped. Each new hole counts from zero. What the line asks for doesn't change.
 - The line needn't guide the harder way out of a hole. Rule 8 is about the line's own way out.
 - The lander stops the rover 2 m behind the usual start.
 - Crust that's dug into becomes churned sand. Thin sand can be dug down to rock, which can't be dug.

@@ -45,7 +45,8 @@ packs churned sand, and spinning loosens it again. The usual advice returns once
 you dug in, or 8 m short of it.
 
 If that fails, leave the line. The harder holes can take a minute or two: back up at 7, for as much as
-a meter, and then charge, by turns within the gauges and at 6.
+a meter, and then charge, by turns within the gauges and at 6. The help says so too, and once a hole has
+lasted 90 seconds, the line ends with "Still stuck? Press ? for another way."
 
 The trip log sets the distance traveled beside each pair's turns, marks churned ground on a profile
 of the field, and shows the ruts and piles close up. "Spun away" is a net figure: it's how far a pair's
@@ -104,8 +105,9 @@ For the advice:
 8. A run starts in no hole. A hole lasts until the rover is 3 m past where it dug in, or 8 m short of
    it. The advice is about getting out just while you're in one, unless the brakes are on or every pair
    is off. It asks for 4 if a pair is off, and otherwise for a throttle of 6, either way, if that isn't
-   set. It keeps asking for a key until you change the controls or the hole ends. When a hole begins,
-   when it's time to press r, and that the advice gets you out are only tested.
+   set. It keeps asking for a key until you change the controls or the hole ends. Each hole counts every
+   tick from zero, and that advice points to the help just when the count has reached 90 seconds. When a
+   hole begins, when it's time to press r, the wording, and that the advice gets you out are only tested.
 9. A tick moves the rover and the sand by the controls alone, whatever the advice is.
 
 For seasons, bests and the ghost:

@@ -7,7 +7,7 @@ import ./trip { Trip }
 import ./units { ticks_per_second }
 
 pub type Advice =
-  | dug_in(Cue)
+  | dug_in(Cue, is_stubborn: Bool)
   | ease_off
   | shift_from(Pair)
   | no_power
@@ -42,10 +42,10 @@ pub fn advise(trip: Trip) -> Advice? {
       } else if trip.controls.throttle == 0 {
         Advice.parked
       } else {
-        Advice.dug_in(hole.cue(trip.controls))
+        Advice.dug_in(hole.cue(trip.controls), hole.ticks >= 90 * 50)
       }
   } else {
-    result is not some(:dug_in(_))
+    result is not some(:dug_in(_, _))
   }
 
   (rover, controls) = (trip.rover, trip.controls)
@@ -55,7 +55,7 @@ pub fn advise(trip: Trip) -> Advice? {
   if controls.is_braking() { return :parked }
 
   // Rocking spins the wheels and stops the rover, so the advice below would work against it.
-  if trip.hole is some(hole) { return :dug_in(hole.cue(controls)) }
+  if trip.hole is some(hole) { return :dug_in(hole.cue(controls), hole.is_stubborn()) }
 
   spinning = powered.filter(pair => rover.wheel(pair).is_spinning())
   is_crawling = rover.is_crawling()
@@ -82,14 +82,21 @@ claim every one: Trip, other: Trip {
   }
 }
 
+fn request(cue: Cue) -> Text {
+  match cue {
+    :switch_all_on => "Press 4 to switch every pair on."
+    :set_throttle => "Set the throttle to {rocking_throttle}."
+    :keep_backing => "Keep backing up."
+    :keep_charging => "Keep charging."
+    :back_up => "Press r to back up."
+    :charge => "Press r to charge."
+  }
+}
+
 pub fn Advice.message(self) -> Text {
   match self {
-    :dug_in(:switch_all_on) => "Dug in! Press 4 to switch every pair on."
-    :dug_in(:set_throttle) => "Dug in! Set the throttle to {rocking_throttle}."
-    :dug_in(:keep_backing) => "Dug in! Keep backing up."
-    :dug_in(:keep_charging) => "Dug in! Keep charging."
-    :dug_in(:back_up) => "Dug in! Press r to back up."
-    :dug_in(:charge) => "Dug in! Press r to charge."
+    :dug_in(cue, false) => "Dug in! {request(cue)}"
+    :dug_in(cue, true) => "Dug in! {request(cue)} Still stuck? Press ? for another way."
     :ease_off => "The wheels are spinning. Ease off!"
     :shift_from(pair) =>
       "The {pair.name} wheels have little grip. Press {key_for(pair)} to shift their power."
@@ -102,6 +109,6 @@ pub fn Advice.message(self) -> Text {
 }
 
 pub fn Advice.is_urgent(self) -> Bool {
-  if self is :dug_in(cue) { return cue.asks_for_key() }
+  if self is :dug_in(cue, _) { return cue.asks_for_key() }
   self is :ease_off | :shift_from(_)
 }

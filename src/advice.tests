@@ -34,7 +34,7 @@ test "a rover that's pulling away isn't told that it has stalled" {
 test "a rover in a trap is told to rock" {
   var trip = Trip.new(1, :autumn)
   hold(edit trip, Controls { throttle: 10 }, 30s)
-  expect advise(trip) == :dug_in(:set_throttle)
+  expect advise(trip) == :dug_in(:set_throttle, false)
 }
 
 // Switches the pairs only when told to, and keeps the throttle within the gauges unless told to
@@ -99,7 +99,7 @@ test "a driver who keeps the gauges out of the yellow is talked up the ridge in 
 }
 
 test "in a hole, a line that asks for a key stands out from one that doesn't" (cue: Cue) {
-  advice = Advice.dug_in(cue)
+  advice = Advice.dug_in(cue, each(false, true))
   expect advice.is_urgent() != advice.message().contains("Keep")
 }
 

@@ -24,6 +24,9 @@ const ticks_to_grind_out = 15 * ticks_per_second
 // nowhere.
 const run_ups = [1000 * millimeter, 700 * millimeter, 500 * millimeter]
 
+// By this time the line has got out of most holes, so it's worth trying the help's way.
+const ticks_of_patience = 90 * ticks_per_second
+
 // What to do now, to get out.
 pub type Cue = switch_all_on | set_throttle | keep_backing | keep_charging | back_up | charge
 
@@ -38,10 +41,14 @@ data Swing { controls: Controls, from: Int, ticks: Size = 0, verdict: Verdict? =
 pub type Hole {
   // Where the rover dug in.
   pub readonly spot: Int,
+  // How long ago that was.
+  pub readonly ticks: Size = 0,
   swing: Swing,
   // How many times it has been time to stop backing up.
   run_ups_made: Size = 0,
 }
+
+pub fn Hole.is_stubborn(self) -> Bool { @ticks >= ticks_of_patience }
 
 fn is_digging_in(rover: Rover, field: Field, controls: Controls) -> Bool {
   not controls.is_braking() and rover.is_crawling() and Pair.all.any(pair => {
@@ -55,6 +62,7 @@ fn is_digging_in(rover: Rover, field: Field, controls: Controls) -> Bool {
 pub fn hole_after(before: Hole?, rover: Rover, field: Field, controls: Controls) -> Hole? {
   if before is some(was) and -clear_behind < rover.x - was.spot < clear_ahead {
     var hole = was
+    hole.ticks += 1
     hole.watch_swing(rover, field, controls)
     return hole
   }

@@ -113,6 +113,11 @@ pub fn Trip.step(edit self) {
     @hole is none or @hole?.spot == @rover.x or (old self).outcome() is not none
   }
 
+  // Each hole counts its ticks from zero, whatever the controls.
+  claim if (old self).outcome() is none and @hole is some(now) {
+    now.ticks == if old @hole is some(was) and was.spot == now.spot { was.ticks + 1 } else { 0 }
+  }
+
   // While it lasts, no tick takes back a request for a key.
   claim if old @hole is some(was) and @hole is some(now) and now.spot == was.spot {
     not was.cue(@controls).asks_for_key() or now.cue(@controls) == was.cue(@controls)

@@ -199,7 +199,7 @@ test "in a hole, the line asks for what's missing, waits for its key, and never 
       var asked: Text? = none, slow_ticks = 0
       for _ in 0..[10, 100, 100, 1500][rng.below(4)] {
         if trip.hole?.spot != spot or trip.outcome() is not none { break }
-        line = line_for(trip)
+        line = copy line_for(trip).trim_suffix(" Still stuck? Press ? for another way.")
         expect line.contains("Press 4") == (powered != every_pair)
         expect line.contains("throttle") == (powered == every_pair and throttle.abs() != 6)
         if line.contains("Keep charging") or line.contains("r to back up") { expect throttle == 6 }
