@@ -935,6 +935,38 @@ test "the longest line about where I started fits in 80 columns" {
     == "Started 115.0 m from the ridge. Not timed. Best 3:25.04 in autumn, not saved."
 }
 
+const notice = "Enlarge to 80 by 24."
+
+// The screens that have instructions, and the keys that reach them from the opening briefing.
+table Page | keys: Str {
+  briefing | ""
+  help     | "\r?"
+  log      | "\rl"
+  bests    | "b"
+}
+
+fn Game.on_page(page: Page, size: (Int, Int)) -> Game {
+  _ = best_files.save(steady_win)
+  var game = Game.open(186, :summer, size)
+  game.press(page.keys)
+  game
+}
+
+test "a small terminal is asked to be enlarged, until it is" {
+  (page, size) = (each(Page.all), each((79, 24), (80, 23), (40, 10), (21, 2)))
+  var game = Game.on_page(page, size), usual = Game.on_page(page, (80, 24))
+  game.expect_to_show([notice])
+  game.session.resize((80, 24))
+  expect game.screen() == usual.screen() and not game.screen().contains("Enlarge")
+  game.session.resize(size)
+  game.expect_to_show([notice])
+}
+
+test "on a small terminal enter still starts a run, and driving has no notice" {
+  var game = Game.new((70, 24))
+  expect game.app.screen is :driving and not game.screen().contains("Enlarge")
+}
+
 test "it draws at any size" {
   var game = Game.new((each(0, 1, 30, 200), each(0, 1, 2, 9, 60)))
   game.press("dddddddddd")
