@@ -967,6 +967,33 @@ test "on a small terminal enter still starts a run, and driving has no notice" {
   expect game.app.screen is :driving and not game.screen().contains("Enlarge")
 }
 
+type Columns = Int where 0 <= it <= 100
+type Rows = Int where 0 <= it <= 30
+type Resizes = List<(Columns, Rows, u8)> where it.size <= 12
+
+test "at any size the keys work alike, and each page has room or says that it hasn't" (
+  page: Page,
+  steps: Resizes,
+) {
+  var game = Game.on_page(page, (80, 24)), usual = Game.on_page(page, (80, 24))
+  for (columns, rows, choice) in steps {
+    game.session.resize((columns, rows))
+    keys = usual.session.active_events().filter(event => event is :key(_, _))
+    key = keys[choice % keys.size]
+    if key is :key(:char('q' | 'Q'), _) { continue }
+    game.session.send_event(key)
+    usual.session.send_event(key)
+    (screen, _) = (game.screen(), usual.screen())
+    expect game.app == usual.app
+
+    if game.app.screen is :driving or (columns >= 80 and rows >= 24) {
+      expect not screen.contains("Enlarge")
+    } else if columns >= 21 and rows >= 2 {
+      expect screen.contains(notice)
+    }
+  }
+}
+
 test "it draws at any size" {
   var game = Game.new((each(0, 1, 30, 200), each(0, 1, 2, 9, 60)))
   game.press("dddddddddd")
