@@ -45,6 +45,7 @@
 - A run from further along has no ghost and no gap, and its log says where it started and "Not timed".
   That's so even if I back up to the usual start. The header's track still stands for the whole field.
 - The clock stops during the briefing, the help, the trip log and the list of bests.
+- The notice to enlarge the terminal is whole wherever there are 21 columns and 2 rows.
 - The brakes work on every pair that isn't spinning, whether it's on or off, from the tick after it
   stops spinning. With every pair off and the throttle open, the rover coasts.
 - The screen says "Stalled" when the rover is under 0.1 m/s and, left alone, won't be going the

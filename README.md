@@ -12,7 +12,10 @@ impatience digs a trap.
 The afternoon lasts six minutes in summer, four in autumn and three in winter, and it's dark at 21:00,
 18:00 and 16:30. Nothing else differs.
 
-It's best in color, at 80 by 24 or larger. While you drive at 80 by 24, the game sends about 450 KB a
+It's best in color, at 80 by 24 or larger. Below that, the briefing, the help, the log and the list of
+bests have "Enlarge to 80 by 24." on their top row, and the keys work as usual.
+
+While you drive at 80 by 24, the game sends about 450 KB a
 second, and at any size it sends at least 16 KB. On a slower link it slows down, clock and all. If the
 terminal stops taking output, the afternoon, the rover and the ghost wait, with at most 2 seconds unseen.
 When it comes back, the run carries on by itself, so press ? or l meanwhile if you want it paused. The game
@@ -147,6 +150,7 @@ For starting further along:
   run from the usual start is unchanged (rule 15) is tested on examples, such as an old saved best.
 - Each key, and that a pause or the end of the run leaves the run as it was. No key buys more daylight,
   except by starting a fresh run.
+- The notice to enlarge the terminal, at generated sizes.
 - Stalled and slow terminals (rule 16), on a simulated link, with generated sizes, colors and throttles.
   One stall is tested on a real terminal.
 - Saving, on a simulated disk: games that save at once, a kill, a power cut, a full disk, a signal

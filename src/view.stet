@@ -5,7 +5,7 @@ import ./app { App, Screen }
 import ./best_list
 import ./briefing
 import ./controls { Controls }
-import ./dashboard { bold, key_line }
+import ./dashboard { bold, key_line, warning }
 import ./pace { frame_time, ticks_per_frame, wait_for_terminal }
 import ./scene
 import ./trip { Trip }
@@ -17,16 +17,31 @@ const time_to_linger = 3s
 // How many columns of sand an arrow moves the log's close-up by.
 const scroll_step = 20
 
+// The pages of instructions are laid out for this size.
+const page_columns = 80
+const page_rows = 24
+
 pub fn show(edit app: App) {
-  match app.screen {
-    :briefing => briefing_screen(edit app)
-    :help => help_screen(edit app)
+  match copy app.screen {
+    :briefing => page(() => briefing_screen(edit app))
+    :help => page(() => help_screen(edit app))
     :driving => driving_screen(edit app)
-    :log(focus) => log_screen(edit app, focus)
-    :bests(selected, back) => bests_screen(edit app, selected, back)
+    :log(focus) => page(() => log_screen(edit app, focus))
+    :bests(selected, back) => page(() => bests_screen(edit app, selected, back))
   }
 
   if is_typed('q') { ui.quit() }
+}
+
+// Shows `contents`, below a notice if the terminal is small enough to cut some of it off.
+fn page(contents: fn()) {
+  ui.with_size((columns, rows) => {
+    if columns < page_columns or rows < page_rows {
+      ui.label(" Enlarge to {page_columns} by {page_rows}.", style: warning)
+    }
+
+    contents()
+  })
 }
 
 fn briefing_screen(edit app: App) {
