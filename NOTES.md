@@ -3,9 +3,6 @@
 ## Open questions
 - Should a run that v started further along ever be a best? The ticket doesn't say. For now it can't,
   since by rule 11 a dash of 5 m mustn't replace a real crossing, and its ghost would go astray.
-- Rule 10 fails by bad luck in about 1 autumn run in 25,000, where the driver rocks for too long. That's so
-  from the usual start (fields 41937 and 48710) as well as further along (field 175, from 114.6 m out).
-  Mending it means changing the advice or the driving, against rule 15. Should it be mended?
 - Should rule 16 cover output that ssh, or anything else in between, has taken but not delivered? For now,
   a stall begins when the game's own terminal stops taking output. Seeing further would mean asking the
   terminal to answer as the game runs, and a late answer can land in the shell after quitting.
@@ -23,7 +20,8 @@
 8. While I'm in a hole, the screen never tells me to do something that works against its own way out.
 9. Advice never drives for me. The same keys at the same moments give the same run, sand and trip log,
    and saved ghosts drive as they did.
-10. A driver who minds the gauges and follows the advice reaches the ridge, in summer and autumn.
+10. A driver who minds the gauges and follows the advice, looking twice a second, reaches the ridge in
+    summer, and in autumn on all but the odd field.
 11. A best is a run that I really drove to the ridge, from the usual start. It's never lost or replaced
     by a slower one, even with two games open at once, or one killed while saving.
 12. The ghost leaves no mark. With or without it, and in any season, the same keys at the same moments

@@ -164,8 +164,9 @@ For starting further along:
   would send saved ghosts astray, and a test of one saved file watches for that.
 - Fairness (rules 7 and 10). On generated fields, a careful driver arrives in every season, and
   flooring it does in none. One who follows the advice, looking twice a second, arrives in summer and
-  autumn, though a wider search found that about 1 autumn run in 25,000 is too slow. Looking once a
-  second, it's about 1 in 100. One who looks twice a second and keeps every gauge out of the yellow runs
+  autumn, though a wider search found that about 1 autumn run in 25,000 is too slow, as on field 41937.
+  Nothing is promised to a slower player. Looking once a second, it's about 1 in 100, and looking every
+  1.5 seconds loses field 370 even in summer. One who looks twice a second and keeps every gauge out of the yellow runs
   out of daylight in autumn on about 4 fields in 10,000. On three fields in autumn, no steady throttle
   gets across, though on about one field in a hundred, a steady 5 does.
 - Rocking (rule 7), where getting out means getting 3 m further on.

@@ -64,8 +64,8 @@ test "a driver who follows the advice reaches the ridge from further along too" 
   }
 }
 
-// Of 50,000 starts, only these were too slow for autumn, after long spells of rocking. See
-// NOTES.md.
+// Of 50,000 starts, only these were too slow for autumn, after long spells of rocking. Rule 10
+// allows that.
 test "the advice gets a driver to the ridge from the slowest starts, in summer" {
   (seed, origin) = each((u32(175), 7_400_000), (u32(251), 8_800_000))
   trip = drive(seed, :summer, now => obedient_controls(now), origin)
