@@ -1,16 +1,14 @@
 # Notes
 
 ## Open questions
-- Should a run that v started further along ever be a best? The ticket doesn't say. For now it can't,
-  since by rule 11 a dash of 5 m mustn't replace a real crossing, and its ghost would go astray.
 - Should rule 16 cover output that ssh, or anything else in between, has taken but not delivered? For now,
   a stall begins when the game's own terminal stops taking output. Seeing further would mean asking the
   terminal to answer as the game runs, and a late answer can land in the shell after quitting.
 
 ## Rules that must always hold
 1. Sand moves in whole units, and none is ever created or destroyed.
-2. My ruts stay for the whole run, even when I back over them. Only a spinning wheel moves sand, and
-   only close to itself.
+2. Rolling over a rut leaves it as it was, for the whole run, even when I back over it. Only a spinning
+   wheel moves sand, and only close to itself.
 3. A wheel's grip comes from its load and the ground under it, and it never pulls harder than that.
 4. Power goes only to the pairs that I've switched on.
 5. I win by reaching the ridge before nightfall, and no other way. Once the run is over, it's over.
@@ -34,14 +32,16 @@
 17. Quitting never loses a best that can be saved, nor overwrites a faster or unreadable one.
 
 ## Other rules
-- Thrown sand may land in an older rut, and even fill it. Churned ground never looks untouched again.
-- For rule 7, it's enough that some way of rocking gets out of each trap, and the odd field may be won
-  at a steady throttle. Flooring it may get there from a start that's past most of the sand.
+- Thrown sand may land in an older rut, and even bury it. Churned ground never looks untouched again.
+- For rule 7, it's enough that some way of rocking gets out of each trap, even if the odd hole beats
+  both the line and the help. The odd field may be won at a steady throttle, and flooring it may get
+  there from a start that's past most of the sand.
 - The ridge is 116 m from the usual start, and is the highest ground. Reaching it on the last tick counts.
 - In the trip log, v starts a new run 5 m before the marker, but never nearer the ridge than 5 m. At or
   behind the usual start, it does just what t does. Every other way to start uses the usual start.
-- A run from further along has no ghost and no gap, and its log says where it started and "Not timed".
-  That's so even if I back up to the usual start. The header's track still stands for the whole field.
+- A run from further along is never a best. It has no ghost and no gap, and its log says where it started
+  and "Not timed". That's so even if I back up to the usual start. The header's track still stands for
+  the whole field.
 - The clock stops during the briefing, the help, the trip log and the list of bests.
 - The notice to enlarge the terminal is whole wherever there are 21 columns and 2 rows.
 - The brakes work on every pair that isn't spinning, whether it's on or off, from the tick after it
