@@ -119,8 +119,9 @@ For seasons, bests and the ghost:
     traveled at least 116 m. The win has that run's time, season and controls. What's written for it
     reads back the same, and never as another field's. Between a win and a field's best, the game
     keeps the faster, or the older in a tie, and never picks a win over a file that it finds damaged.
-    Nothing but saving a best can change a file. It's only tested that the chosen best reaches the
-    disk, that two games or a kill can't spoil it, and that one that's "not saved" lasts from run to run.
+    Nothing but saving a best can change a file, and the last try on quitting saves nothing unless a best
+    is "not saved". It's only tested that the chosen best reaches the disk, that two games or a kill can't
+    spoil it, and that one that's "not saved" lasts from run to run.
 12. The ghost and the season make no difference to the rover, the sand or a hole, and the advice doesn't
     depend on the season or the time. Every tick's controls are recorded, and the ghost drives by such
     a record under the same rules as you. That it repeats this field's best from start to finish, in

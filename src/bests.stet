@@ -73,6 +73,9 @@ pub fn Bests.unsaved(self) -> List<u32> { @fields().filter(seed => @on(seed)?.is
 
 // Tries once more to save each of those.
 pub fn Bests.save_unsaved(edit self) {
+  // With nothing unsaved, no file is touched.
+  claim if (old @by_field).all((_, best) => best.is_saved) { best_files.save never called }
+
   for seed in @unsaved() {
     // If another game has saved one that's as fast, nothing is lost, even where a save would fail.
     @read(seed)
