@@ -15,11 +15,11 @@ The afternoon lasts six minutes in summer, four in autumn and three in winter, a
 It's best in color, at 80 by 24 or larger. Below that, the briefing, the help, the log and the list of
 bests have "Enlarge to 80 by 24." on their top row, and the keys work as usual.
 
-While you drive at 80 by 24, the game sends about 450 KB a
-second, and at any size it sends at least 16 KB. On a slower link it slows down, clock and all. If the
-terminal stops taking output, the afternoon, the rover and the ghost wait, with at most 2 seconds unseen.
-When it comes back, the run carries on by itself, so press ? or l meanwhile if you want it paused. The game
-can't tell while something in between, such as ssh or tmux, is still taking its output for you.
+While you drive at 80 by 24, the game sends about 450 KB a second, and at any size it sends at least 16
+KB. On a slower link it slows down, clock and all. If the terminal stops taking output, the afternoon,
+the rover and the ghost wait, with at most 2 seconds unseen. When it comes back, the run carries on by
+itself, so press ? or l meanwhile if you want it paused. The game can't tell while something in between,
+such as ssh or tmux, is still taking its output for you.
 
 ## Playing
 
@@ -163,13 +163,13 @@ For starting further along:
 - The ghost. On generated fields, it's where the rover was at every tick. In generated scenes, it's
   drawn only over the sky. A best holds just the controls, so a change to the dunes or the driving
   would send saved ghosts astray, and a test of one saved file watches for that.
-- Fairness (rules 7 and 10). On generated fields, a careful driver arrives in every season, and
-  flooring it does in none. One who follows the advice, looking twice a second, arrives in summer and
-  autumn, though a wider search found that about 1 autumn run in 25,000 is too slow, as on field 41937.
-  Nothing is promised to a slower player. Looking once a second, it's about 1 in 100, and looking every
-  1.5 seconds loses field 370 even in summer. One who looks twice a second and keeps every gauge out of the yellow runs
-  out of daylight in autumn on about 4 fields in 10,000. On three fields in autumn, no steady throttle
-  gets across, though on about one field in a hundred, a steady 5 does.
+- Fairness (rules 7 and 10). On generated fields, a careful driver arrives in every season, and flooring
+  it does in none. One who follows the advice, looking twice a second, arrives in summer and autumn,
+  though a wider search found that about 1 autumn run in 25,000 is too slow, as on field 41937. Nothing
+  is promised to a slower player. Looking once a second, it's about 1 in 100, and looking every 1.5
+  seconds loses field 370 even in summer. One who looks twice a second and keeps every gauge out of the
+  yellow runs out of daylight in autumn on about 4 fields in 10,000. On three fields in autumn, no
+  steady throttle gets across, though on about one field in a hundred, a steady 5 does.
 - Rocking (rule 7), where getting out means getting 3 m further on.
   - On four fields, reading the line every 0.4 seconds and doing just what it says gets out within 90
     seconds, from at least 95% of the holes that were dug for 4 seconds and 95% of those dug for 20,
