@@ -112,6 +112,10 @@ For the advice:
    tick from zero, and that advice points to the help just when the count has reached 90 seconds. When a
    hole begins, when it's time to press r, the wording, and that the advice gets you out are only tested.
 9. A tick moves the rover and the sand by the controls alone, whatever the advice is.
+   The ghost and the season make no difference to the rover, the sand or a hole, and the advice doesn't
+   depend on the season or the time. Every tick's controls are recorded, and the ghost drives by such
+   a record under the same rules as you. That it repeats this field's best from start to finish, in
+   step with your clock, is only tested.
 
 For seasons, bests and the ghost:
 
@@ -122,15 +126,11 @@ For seasons, bests and the ghost:
     Nothing but saving a best can change a file, and the last try on quitting saves nothing unless a best
     is "not saved". It's only tested that the chosen best reaches the disk, that two games or a kill can't
     spoil it, and that one that's "not saved" lasts from run to run.
-12. The ghost and the season make no difference to the rover, the sand or a hole, and the advice doesn't
-    depend on the season or the time. Every tick's controls are recorded, and the ghost drives by such
-    a record under the same rules as you. That it repeats this field's best from start to finish, in
-    step with your clock, is only tested.
-13. A run's season never changes, and its clock never goes back.
+12. A run's season never changes, and its clock never goes back.
 
 For starting further along:
 
-14. Starting before a place puts the rover 5 m before it, but between 5 and 116 m from the ridge. It's
+13. Starting before a place puts the rover 5 m before it, but between 5 and 116 m from the ridge. It's
     noon on the same field in the same season, and the sand is untouched. The rover is at rest and in no
     hole, with the brakes on and every pair on. A run has a ghost just when it's from the usual start
     and the game knows of a best for the field. That v starts from the place that the marker shows, and
@@ -148,16 +148,16 @@ For starting further along:
   a hole, and starting over does.
 - Starting further along. On generated fields, the brakes hold at every tenth of a meter, and from
   generated starts a careful driver arrives in winter, and one who follows the advice in autumn. That a
-  run from the usual start is unchanged (rule 15) is tested on examples, such as an old saved best.
+  run from the usual start is unchanged is tested on examples, such as an old saved best.
 - Each key, and that a pause or the end of the run leaves the run as it was. No key buys more daylight,
   except by starting a fresh run.
 - The notice to enlarge the terminal, at generated sizes.
-- Stalled and slow terminals (rule 16), on a simulated link, with generated sizes, colors and throttles.
+- Stalled and slow terminals (rule 14), on a simulated link, with generated sizes, colors and throttles.
   One stall is tested on a real terminal.
 - Saving, on a simulated disk: games that save at once, a kill, a power cut, a full disk, a signal
   during a save, and a file that's cut short or has any bit changed. A checksum finds damage. It
   wouldn't stop a forgery.
-- That quitting saves or reports each "not saved" best (rule 17), with generated wins and files.
+- That quitting saves or reports each "not saved" best (rule 11), with generated wins and files.
 - How a win compares with the best, against a list of every win in two games. The list of bests and
   the wording are tested on examples.
 - The ghost. On generated fields, it's where the rover was at every tick. In generated scenes, it's
