@@ -1,6 +1,3 @@
-// A Session runs the view with no terminal.
-import screen_io { ScreenIo }
-import system { FakeDisk, FakeEnv, FakeLog }
 import ./best_files
 import ./best_lines { run_time }
 import ./dunes { goal, start }
@@ -8,62 +5,16 @@ import ./field { column_width }
 import ./ground { Ground }
 import ./pilots { as_told, careful_controls, drive, hold, late_win, pair_choices }
 import ./season { Season }
+import ./testing/game { Game }
+import ./testing/keys { Press, down, escape, left, right, up }
 import ./trip { origin_before }
 import ./win { Win }
 import ./units { meter, millimeter, ticks_per_second }
 
-// The view only asks whether the terminal has kept up, and this one always has.
-type QuickTerminal {}
-
-QuickTerminal is ScreenIo {
-  forward size, palette, is_full_screen, hold, release, write, read, wait_for_resize, suspend
-
-  fn draw(self, _text: Str) -> ScreenIo.draw { :done }
-}
-
-with Env = FakeEnv { vars: Map.of_pairs([("XDG_DATA_HOME", "/data")]) },
-  Fs, Disk, FileInfo, FileControl = FakeDisk.new(),
-  Log = FakeLog.new(),
-  ScreenIo = QuickTerminal {}
-
-const right = "\x1b[C"
-const left = "\x1b[D"
-const up = "\x1b[A"
-const down = "\x1b[B"
-const escape = "\x1b"
-
-type Game { app: App, session: ui.Session }
-
-// A game that's on the opening briefing.
-fn Game.open(seed: u32, season: Season = :summer, size: (Int, Int) = (80, 24)) -> Game {
-  Game { app: App.new(seed, season), session: ui.Session.new(size) }
-}
-
-// A game that has got past the briefing.
-fn Game.new(size: (Int, Int) = (80, 24), seed: u32 = 7) -> Game {
-  var game = Game.open(seed, :autumn, size)
-  game.press("\r")
-  game
-}
-
-fn Game.screen(edit self) -> Text {
-  @session.render((edit provider) => with ui.View = edit provider { show(edit @app) }).text()
-}
-
-fn Game.press(edit self, keys: Str) {
-  @session.send_keys(keys)
-  _ = @screen()
-}
-
-fn Game.wait(edit self, time: Duration) {
-  for _ in 0..time.ms() / 40 {
-    @session.advance(40ms)
-    _ = @screen()
-  }
-}
+with view
 
 test "the briefing comes first, and no time passes while it's open" {
-  var game = Game.open(7)
+  var game = Game.on_briefing(7, :summer)
   game.wait(1s)
   expect game.screen().contains("field 7") and game.screen().contains("~~~ soft drift   28%")
   game.press("\r")
@@ -79,7 +30,7 @@ test "the briefing, the header and the log follow the season" {
     (Season.autumn, "four", "18:00"),
     (Season.winter, "three", "16:30"),
   )
-  var game = Game.open(7, season)
+  var game = Game.on_briefing(7, season)
   expect game.screen().contains("You have {length} minutes.")
   expect game.screen().contains("It's {season.name}, and dark at {dark}.")
   game.press("\r")
@@ -89,7 +40,7 @@ test "the briefing, the header and the log follow the season" {
 }
 
 test "the help fits in 80 by 24, with the way out of the harder holes" {
-  var game = Game.new()
+  var game = Game.driving(7, :autumn)
   game.press("?")
   page = game.screen().words().list().join(" ")
   expect page.contains(
@@ -103,34 +54,19 @@ test "the help fits in 80 by 24, with the way out of the harder holes" {
   expect page.ends_with("? pause on this page enter drive q quit")
 
   // A larger terminal shows no more.
-  var large = Game.new((120, 40))
+  var large = Game.driving(7, :autumn, (120, 40))
   large.press("?")
   expect large.screen().words().list().join(" ") == page
 }
 
 test "the keys set the throttle and switch the pairs" {
-  var game = Game.new()
+  var game = Game.driving(7, :autumn)
   game.press("{right}{right}dD{left}13")
   expect game.app.trip.controls == Controls { throttle: 3, powered: [false, true, false] }
   game.press("r42")
   expect game.app.trip.controls == Controls { throttle: -3, powered: [true, false, true] }
   game.press(" ")
   expect game.app.trip.controls.is_braking()
-}
-
-table Press   | keys: Str {
-  right_arrow | "\x1b[C"
-  up_arrow    | "\x1b[A"
-  d           | "d"
-  left_arrow  | "\x1b[D"
-  down_arrow  | "\x1b[B"
-  a           | "a"
-  space       | " "
-  r           | "r"
-  one         | "1"
-  two         | "2"
-  three       | "3"
-  four        | "4"
 }
 
 // What README.md says that a key does.
@@ -149,7 +85,7 @@ fn after_press(controls: Controls, press: Press) -> Controls {
 }
 
 test "each driving key does just what README.md says" {
-  var game = Game.new((40, 14))
+  var game = Game.driving(7, :autumn, (40, 14))
   for throttle in [-10, 3, 10] {
     for powered in [[true, false, false], [false, true, true]] {
       for press in Press.all {
@@ -162,7 +98,7 @@ test "each driving key does just what README.md says" {
 }
 
 test "the rover drives in real time" {
-  var game = Game.new()
+  var game = Game.driving(7, :autumn)
   game.press("ddddd")
   before = game.screen()
   game.wait(2s)
@@ -171,7 +107,7 @@ test "the rover drives in real time" {
 }
 
 test "the dashboard shows the time, the distance and each pair" {
-  var game = Game.new()
+  var game = Game.driving(7, :autumn)
   game.press("dddddddddd2")
   game.wait(200ms)
   screen = game.screen()
@@ -181,27 +117,20 @@ test "the dashboard shows the time, the distance and each pair" {
 }
 
 test "a narrow terminal leaves out the numbers that it would cut off" {
-  var wide = Game.new(), narrow = Game.new((60, 18))
+  var wide = Game.driving(7, :autumn), narrow = Game.driving(7, :autumn, (60, 18))
   expect wide.screen().contains("load 1114") and wide.screen().contains("0/802")
   expect narrow.screen().contains("2 middle on") and not narrow.screen().contains("load")
 }
 
 test "the gauges of a rover that's dug in show far too much pull" {
-  var game = Game.new()
+  var game = Game.driving(7, :autumn)
   hold(edit game.app.trip, Controls { throttle: 10 }, 30s)
   expect game.screen().count("█!!!!!!!!") == 3
 }
 
-// The line of advice, which is just above the list of keys.
-fn Game.line(edit self) -> Text {
-  screen = @screen()
-  rows = screen.lines()
-  "{rows[rows.size - 2].trim()}"
-}
-
 // Field 42, after 20 seconds at full throttle.
 fn Game.in_a_hole() -> Game {
-  var game = Game.new(seed: 42)
+  var game = Game.driving(42, :autumn)
   hold(edit game.app.trip, Controls { throttle: 10 }, 20s)
   expect game.line().starts_with("Dug in!")
   game
@@ -244,7 +173,7 @@ test "doing only what the line says gets out of a hole, and then the line lets g
 }
 
 test "with a pair off, the line asks for 4 and then for the throttle" {
-  var game = Game.new(seed: 42)
+  var game = Game.driving(42, :autumn)
   hold(edit game.app.trip, Controls { throttle: 10, powered: [true, true, false] }, 8s)
   expect game.line() == "Dug in! Press 4 to switch every pair on."
   game.press("4")
@@ -315,9 +244,6 @@ test "trying again or going to the next field ends a hole" {
 
 const hint = " Still stuck? Press ? for another way."
 
-// Lets time pass until the run has lasted this long.
-fn Game.skip_to(edit self, time: Duration) { @skip(time - 1s * @app.trip.ticks / ticks_per_second) }
-
 // Lets time pass until the rover digs in, and returns when that was.
 fn Game.dig_in(edit self) -> Duration {
   while @app.trip.hole is none and @app.trip.outcome() is none { @app.step() }
@@ -325,7 +251,7 @@ fn Game.dig_in(edit self) -> Duration {
 }
 
 test "after 90 seconds in a hole the line points to the help, and a new hole counts from zero" {
-  var game = Game.open(42)
+  var game = Game.on_briefing(42, :summer)
   game.press("\r{right.repeat(10)}")
   expect game.dig_in() == 9240ms
   if each(false, true) {
@@ -353,7 +279,7 @@ test "after 90 seconds in a hole the line points to the help, and a new hole cou
 }
 
 test "a driver whom the line keeps rocking is pointed to the help" {
-  var game = Game.open(281)
+  var game = Game.on_briefing(281, :summer)
   game.press("\r{right.repeat(5)}")
   expect game.dig_in() == 167_840ms
   game.skip(4s)
@@ -372,7 +298,7 @@ test "a driver whom the line keeps rocking is pointed to the help" {
 }
 
 test "the log pauses the run, which goes on with its ruts as they were" {
-  var game = Game.new()
+  var game = Game.driving(7, :autumn)
   game.press("dddddddddd2")
   game.wait(1s)
   game.press("l")
@@ -384,7 +310,7 @@ test "the log pauses the run, which goes on with its ruts as they were" {
 }
 
 test "the help pauses the run, which goes on with its ruts and controls as they were" {
-  var game = Game.new((40, 14))
+  var game = Game.driving(7, :autumn, (40, 14))
   hold(edit game.app.trip, Controls { throttle: 10, powered: [true, false, true] }, 2s)
   paused = game.app.trip
   game.press(each("?", "p"))
@@ -396,7 +322,7 @@ test "the help pauses the run, which goes on with its ruts and controls as they 
 }
 
 test "the log opens on the deepest rut, and the arrows look along from there" {
-  var game = Game.new()
+  var game = Game.driving(7, :autumn)
   hold(edit game.app.trip, Controls { throttle: 10, powered: [false, false, true] }, 2s)
   gains = game.app.trip.field.columns.map(column => column.gain())
   game.press("l")
@@ -412,7 +338,7 @@ test "the log opens on the deepest rut, and the arrows look along from there" {
 }
 
 test "after nightfall, no key but t, v, n or s starts the rover again" {
-  var game = Game.new((60, 14))
+  var game = Game.driving(7, :autumn, (60, 14))
   for _ in 0..2 {
     hold(edit game.app.trip, Controls { throttle: 10 }, 4m)
     ended = game.app.trip
@@ -432,7 +358,7 @@ test "after nightfall, no key but t, v, n or s starts the rover again" {
 }
 
 test "the end of a run opens the log, from which it can't be resumed" {
-  var game = Game.new()
+  var game = Game.driving(7, :autumn)
   game.app.trip = drive(7, :autumn, now => careful_controls(now, pair_choices))
   expect game.screen().contains("You reached the sunny ridge")
   game.wait(4s)
@@ -442,7 +368,7 @@ test "the end of a run opens the log, from which it can't be resumed" {
 
 test "the log starts the same field afresh, or the next one" {
   (key, seed) = each(("t", u32(7)), ("n", u32(8)))
-  var game = Game.new()
+  var game = Game.driving(7, :autumn)
   game.press("dddddddddd")
   game.wait(200ms)
   game.press("l{key}")
@@ -452,7 +378,7 @@ test "the log starts the same field afresh, or the next one" {
 }
 
 test "on the opening briefing, s goes round the seasons" {
-  var game = Game.open(7)
+  var game = Game.on_briefing(7, :summer)
   for season in ["autumn", "winter", "summer"] {
     game.press(each("s", "S"))
     expect game.screen().contains("It's {season}") and game.screen().contains("s season")
@@ -460,7 +386,7 @@ test "on the opening briefing, s goes round the seasons" {
 }
 
 test "s does nothing during a run, and in the log it starts over in the next season" {
-  var game = Game.open(186)
+  var game = Game.on_briefing(186, :summer)
   game.press("ss\r")
   game.press("s?s")
   expect game.screen().contains("It's winter") and not game.screen().contains("s season")
@@ -481,25 +407,8 @@ test "s does nothing during a run, and in the log it starts over in the next sea
 const steady_win = late_win(0s)
 const saved_file = "/data/six-wheels/186.best"
 
-// Lets time pass without drawing each frame.
-fn Game.skip(edit self, time: Duration) {
-  for _ in 0..time.ms() / 20 { @app.step() }
-}
-
-// Waits on the brakes for `delay`, and then holds forward 5 to the end of the run.
-fn Game.drive_steady(edit self, delay: Duration = 0s) {
-  @skip(delay)
-  @press(right.repeat(5))
-  @skip(6m)
-}
-
-fn Game.expect_to_show(edit self, parts: [Str]) {
-  screen = @screen()
-  for part in parts { expect screen.contains(part) }
-}
-
 test "a late start wins in summer" {
-  var game = Game.open(186)
+  var game = Game.on_briefing(186, :summer)
   game.expect_to_show(["summer", "six minutes", "No best yet"])
   game.press("\r")
   game.drive_steady(60s)
@@ -508,7 +417,7 @@ test "a late start wins in summer" {
 }
 
 test "a run that's lost or abandoned never counts" {
-  var game = Game.new(seed: 186)
+  var game = Game.driving(186, :autumn)
   game.drive_steady(60s)
   game.expect_to_show(["18:00", "Night fell with 6.6 m to go."])
   game.press("l")
@@ -522,7 +431,7 @@ test "a run that's lost or abandoned never counts" {
 }
 
 test "the log compares each win with the best" {
-  var game = Game.new(seed: 186)
+  var game = Game.driving(186, :autumn)
   for (delay, clock, line) in [
     (10s, "17:22", "Time 3:35.04. First win here. Best 3:35.04 in autumn."),
     (0s, "17:07", "Time 3:25.04. New best by 10.00 s. Best 3:25.04 in autumn."),
@@ -540,14 +449,14 @@ test "the log compares each win with the best" {
 }
 
 test "a best is saved on the frame that arrives, and lasts through a night in winter" {
-  var game = Game.open(186)
+  var game = Game.on_briefing(186, :summer)
   game.press("\r{right.repeat(5)}")
   game.skip(205s)
   expect Fs.files.is_empty()
   game.wait(40ms)
   saved = Fs.files[saved_file]
 
-  var later = Game.open(186, :winter)
+  var later = Game.on_briefing(186, :winter)
   later.expect_to_show(["Best 3:25.04 in summer."])
   later.press("\r")
   later.drive_steady()
@@ -558,7 +467,7 @@ test "a best is saved on the frame that arrives, and lasts through a night in wi
 }
 
 test "a slower win in a second game replaces nothing, and its other bests are kept" {
-  var first = Game.new(seed: 186), second = Game.new(seed: 186)
+  var first = Game.driving(186, :autumn), second = Game.driving(186, :autumn)
   first.drive_steady()
   second.drive_steady(10s)
   second.press("l")
@@ -571,7 +480,7 @@ test "a slower win in a second game replaces nothing, and its other bests are ke
   }
 
   for (seed, time) in [(186, "3:25.04"), (187, run_time(second.app.trip.ticks))] {
-    var third = Game.open(u32(seed))
+    var third = Game.on_briefing(u32(seed), :summer)
     third.expect_to_show(["Best {time} in autumn."])
   }
 }
@@ -579,7 +488,7 @@ test "a slower win in a second game replaces nothing, and its other bests are ke
 test "a best that's cut in half is reported and left as it is, and the game plays on" {
   whole = late_win(10s).encode()
   Fs.files[saved_file] = whole[..whole.size / 2]
-  var game = Game.open(186)
+  var game = Game.on_briefing(186, :summer)
   game.expect_to_show(["Can't read the saved best for field 186.", "No best yet"])
   game.press("\r")
   expect game.app.ghost is none
@@ -592,14 +501,14 @@ test "a best that's cut in half is reported and left as it is, and the game play
 test "the briefing names this field if its best can't be read, and otherwise another" {
   for seed in [7, 42, 186] { Fs.files["/data/six-wheels/{seed}.best"] = [] }
   (seed, named) = each((42, 42), (43, 7))
-  var game = Game.open(u32(seed))
+  var game = Game.on_briefing(u32(seed), :summer)
   game.expect_to_show(["Can't read the saved best for field {named}, or for 2 more."])
 }
 
 test "the briefing says if the folder can't be read" {
   Fs.files[saved_file] = steady_win.encode()
   Fs.denied = ["/data/six-wheels"]
-  var game = Game.open(7)
+  var game = Game.on_briefing(7, :summer)
   game.expect_to_show(["Can't read the folder of saved bests."])
 }
 
@@ -615,7 +524,7 @@ fn prevent_saving(obstacle: Obstacle) {
 
 test "where nothing can be saved, a best counts until I quit" {
   prevent_saving(each(Obstacle.all))
-  var game = Game.new(seed: 186)
+  var game = Game.driving(186, :autumn)
   game.drive_steady()
   game.press("l")
   game.expect_to_show(["First win here. Best 3:25.04 in autumn, not saved."])
@@ -625,7 +534,7 @@ test "where nothing can be saved, a best counts until I quit" {
   game.press("l")
   game.expect_to_show(["10.00 s off your best. Best 3:25.04 in autumn, not saved."])
 
-  var later = Game.open(186)
+  var later = Game.on_briefing(186, :summer)
   later.expect_to_show(["No best yet"])
 }
 
@@ -637,14 +546,8 @@ fn save_wins(seeds: [u32]) {
   }
 }
 
-// The rows of the screen that aren't blank, with single spaces.
-fn Game.rows(edit self) -> List<Text> {
-  screen = @screen()
-  screen.lines().map(line => line.words().list().join(" ")).filter(row => not row.is_empty())
-}
-
 test "b lists the bests by field, and escape goes back to the run as it was" {
-  var game = Game.new()
+  var game = Game.driving(7, :autumn)
   _ = best_files.save(steady_win)
   save_wins([7, 42])
   game.press("ddddd")
@@ -672,7 +575,7 @@ test "b lists the bests by field, and escape goes back to the run as it was" {
 test "the list scrolls to the last of 100 bests" {
   set_time_limit(120s)
   save_wins(List.filled_by(100, index => u32(index + 1)))
-  var game = Game.open(7)
+  var game = Game.on_briefing(7, :summer)
   game.press("b")
   expect not game.rows().any(row => row.starts_with("100 "))
   game.press(down.repeat(120))
@@ -682,7 +585,7 @@ test "the list scrolls to the last of 100 bests" {
 }
 
 test "with no bests the list says so, and escape goes back to the opening briefing" {
-  var game = Game.open(7)
+  var game = Game.on_briefing(7, :summer)
   game.press("b{down}\r")
   expect game.rows()[1..]
     == ["There are none yet. Reach the ridge to set one.", "escape back q quit"]
@@ -692,7 +595,7 @@ test "with no bests the list says so, and escape goes back to the opening briefi
 
 test "the list has a best that isn't saved, and names one that can't be read" {
   Fs.files[saved_file] = []
-  var game = Game.new(seed: 186)
+  var game = Game.driving(186, :autumn)
   game.drive_steady()
   game.press("lb")
   expect game.rows()[1] == "Can't read the saved best for field 186."
@@ -700,7 +603,7 @@ test "the list has a best that isn't saved, and names one that can't be read" {
 }
 
 test "s and b are shown just where they work, and the keys fit in 80 columns" {
-  var game = Game.open(7)
+  var game = Game.on_briefing(7, :summer)
   expect game.rows().last() == "enter drive s season b bests q quit"
   game.press("\rl")
   expect game.rows().last()
@@ -713,7 +616,7 @@ test "s and b are shown just where they work, and the keys fit in 80 columns" {
 
 test "a new best is the ghost from the next run, even if it can't be saved" {
   if each(false, true) { prevent_saving(:no_home) }
-  var game = Game.new(seed: 186)
+  var game = Game.driving(186, :autumn)
   expect not game.screen().contains("your best")
   game.drive_steady(10s)
   expect game.app.ghost is none
@@ -733,7 +636,7 @@ test "a new best is the ghost from the next run, even if it can't be saved" {
 
 test "the ghost keeps to my clock, and waits at the ridge" {
   _ = best_files.save(steady_win)
-  var game = Game.new(seed: 186)
+  var game = Game.driving(186, :autumn)
   game.wait(5s)
   game.expect_to_show(["3.6 m behind your best", "The brakes are on", "▒▒▒▒▒▒▒▒"])
   game.skip(5s)
@@ -755,7 +658,7 @@ test "the ghost keeps to my clock, and waits at the ridge" {
 }
 
 test "a best that another game saves while I'm on the briefing is my ghost" {
-  var game = Game.open(186)
+  var game = Game.on_briefing(186, :summer)
   _ = best_files.save(steady_win)
   game.press("\r")
   game.expect_to_show(["Level with your best"])
@@ -764,9 +667,9 @@ test "a best that another game saves while I'm on the briefing is my ghost" {
 type Keys = List<Press> where it.size <= 20
 
 test "the same keys give the same run, advice and log with a ghost as without" (keys: Keys) {
-  var alone = Game.new(seed: 186)
+  var alone = Game.driving(186, :autumn)
   _ = best_files.save(steady_win)
-  var racing = Game.new(seed: 186)
+  var racing = Game.driving(186, :autumn)
   expect alone.app.ghost is none and racing.app.ghost is not none
   for press in [right.repeat(5)] + keys.map(key => "{key.keys}") + ["l"] {
     expect racing.line() == alone.line()
@@ -782,7 +685,7 @@ test "the same keys give the same run, advice and log with a ghost as without" (
 
 // Field 186 in winter, after losing to the drift below the ridge and pressing v.
 fn Game.below_the_ridge() -> Game {
-  var game = Game.open(186, :winter)
+  var game = Game.on_briefing(186, :winter)
   game.press("\r")
   game.drive_steady()
   game.press("l")
@@ -832,7 +735,7 @@ test "after v, I have the whole afternoon" {
 }
 
 test "v follows the marker, and I can back up past where I started" {
-  var game = Game.new(seed: 186)
+  var game = Game.driving(186, :autumn)
   game.press("l{right.repeat(30)}")
   game.expect_to_show(["around v, 56.0 m from the ridge"])
   game.press("vl")
@@ -849,7 +752,7 @@ test "v follows the marker, and I can back up past where I started" {
 
 test "at or behind the usual start v is t, and further along there's no ghost" {
   _ = best_files.save(steady_win)
-  var game = Game.new(seed: 186)
+  var game = Game.driving(186, :autumn)
   usual = game.app
   game.press("l{each(left.repeat(4), "", right.repeat(2))}v")
   expect game.app == usual
@@ -866,7 +769,7 @@ test "at or behind the usual start v is t, and further along there's no ghost" {
 }
 
 test "with the marker on the ridge or past it, v leaves 5 m to go" {
-  var game = Game.new(seed: 186)
+  var game = Game.driving(186, :autumn)
   game.press("l{right.repeat(each(58, 59, 100))}v")
   game.skip(1m)
   expect game.app.trip.rover.x == goal - 5 * meter
@@ -876,7 +779,7 @@ test "with the marker on the ridge or past it, v leaves 5 m to go" {
 
 test "v is shown only in the log, and does nothing elsewhere" {
   _ = best_files.save(steady_win)
-  var game = Game.open(186)
+  var game = Game.on_briefing(186, :summer)
   game.press(each("", "\r", "\r?", "b", "\rl{right.repeat(30)}b", "\rl{right.repeat(30)}l"))
   (screen, before) = (game.screen(), game.app)
   game.press("v")
@@ -884,7 +787,7 @@ test "v is shown only in the log, and does nothing elsewhere" {
 }
 
 test "the log shows v beside all its other keys, in 80 by 24" {
-  var game = Game.new(seed: 186)
+  var game = Game.driving(186, :autumn)
   game.press("l")
   expect game.rows().last_items(3) == [
     "Ruts and piles around v, 116.0 m from the ridge, against the old surface",
@@ -909,7 +812,7 @@ test "after v, t, s, n and the list of bests begin at the usual start" {
 test "reaching the ridge after v sets no best, and leaves mine as it was" {
   has_best = each(false, true)
   if has_best { _ = best_files.save(steady_win) }
-  var game = Game.new(seed: 186)
+  var game = Game.driving(186, :autumn)
   (files, bests) = (Fs.files, game.app.bests)
   game.press("l{right.repeat(100)}v")
   while game.app.trip.outcome() is none {
@@ -928,7 +831,7 @@ test "reaching the ridge after v sets no best, and leaves mine as it was" {
 
 test "the longest line about where I started fits in 80 columns" {
   prevent_saving(:no_home)
-  var game = Game.new(seed: 186)
+  var game = Game.driving(186, :autumn)
   game.drive_steady()
   game.press("ltl{right.repeat(3)}vl")
   expect game.rows()[1]
@@ -947,7 +850,7 @@ table Page | keys: Str {
 
 fn Game.on_page(page: Page, size: (Int, Int)) -> Game {
   _ = best_files.save(steady_win)
-  var game = Game.open(186, :summer, size)
+  var game = Game.on_briefing(186, :summer, size)
   game.press(page.keys)
   game
 }
@@ -963,7 +866,7 @@ test "a small terminal is asked to be enlarged, until it is" {
 }
 
 test "on a small terminal enter still starts a run, and driving has no notice" {
-  var game = Game.new((70, 24))
+  var game = Game.driving(7, :autumn, (70, 24))
   expect game.app.screen is :driving and not game.screen().contains("Enlarge")
 }
 
@@ -995,7 +898,7 @@ test "at any size the keys work alike, and each page has room or says that it ha
 }
 
 test "it draws at any size" {
-  var game = Game.new((each(0, 1, 30, 200), each(0, 1, 2, 9, 60)))
+  var game = Game.driving(7, :autumn, (each(0, 1, 30, 200), each(0, 1, 2, 9, 60)))
   game.press("dddddddddd")
   game.wait(80ms)
   game.press("l{left}{left}{left}{left}")
@@ -1009,7 +912,7 @@ test "it draws at any size" {
 type Choices = List<u8> where it.size <= 60
 
 test "no key gives a run more daylight, except by starting another" (choices: Choices) {
-  var game = Game.new((40, 14))
+  var game = Game.driving(7, :autumn, (40, 14))
   hold(edit game.app.trip, Controls { throttle: 5 }, 1s)
   for choice in choices {
     var paused = copy game.app.trip
@@ -1030,7 +933,7 @@ test "no key gives a run more daylight, except by starting another" (choices: Ch
 }
 
 test "any keys leave the game able to draw and to quit" (choices: Choices) {
-  var game = Game.new((40, 14))
+  var game = Game.driving(7, :autumn, (40, 14))
   for choice in choices {
     events = game.session.active_events()
     game.session.send_event(events[choice % events.size])

@@ -1,0 +1,17 @@
+// What the screens need around them in a test. A file of tests gets it by saying `with view`.
+import screen_io { ScreenIo }
+import system { FakeDisk, FakeEnv, FakeLog }
+
+// The view only asks whether the terminal has kept up, and this one always has.
+pub type QuickTerminal {}
+
+pub QuickTerminal is ScreenIo {
+  forward size, palette, is_full_screen, hold, release, write, read, wait_for_resize, suspend
+
+  fn draw(self, _text: Str) -> ScreenIo.draw { :done }
+}
+
+with Env = FakeEnv { vars: Map.of_pairs([("XDG_DATA_HOME", "/data")]) },
+  Fs, Disk, FileInfo, FileControl = FakeDisk.new(),
+  Log = FakeLog.new(),
+  ScreenIo = QuickTerminal {}
