@@ -1,7 +1,7 @@
 import random
 import ./controls { Controls }
 import ./dunes { goal, start }
-import ./pilots { as_told, careful_controls, drive, hold, is_told_to_rock, line_for }
+import ./testing/pilots { as_told, careful_controls, drive, hold, is_told_to_rock, line_for }
 import ./units { meter }
 
 // The first advice that's given on the way across field 1, once the rover is moving.

@@ -1,53 +1,48 @@
 import system { FakeDisk, FakeEnv, FakeLog }
-import ./pilots { late_win }
+import ./testing/wins { best_file, data_home, late_win, steady_win, win_10s_late, win_20s_late }
 
-with Env = FakeEnv { vars: Map.of_pairs([("XDG_DATA_HOME", "/data")]) },
+with Env = FakeEnv { vars: Map.of_pairs([("XDG_DATA_HOME", data_home)]) },
   Fs, Disk, FileInfo, FileControl = FakeDisk.new(),
   Log = FakeLog.new()
 
-const file = "/data/six-wheels/186.best"
-
-const fast = late_win(0s)
-const middling = late_win(10s)
-const slow = late_win(20s)
-const slow_in_autumn = late_win(20s, :autumn)
-const wins = [fast, middling, slow, slow_in_autumn]
+const autumn_win_20s_late = late_win(20s, :autumn)
+const choices = [steady_win, win_10s_late, win_20s_late, autumn_win_20s_late]
 
 test "a tie keeps the older win" {
   var bests = Bests.load()
-  expect bests.add(slow_in_autumn) == :first and bests.add(slow) == :tied
+  expect bests.add(autumn_win_20s_late) == :first and bests.add(win_20s_late) == :tied
   expect bests.on(186)?.win.season == :autumn and Bests.load().on(186)?.win.season == :autumn
 }
 
 test "a best that couldn't be saved counts, and is saved at the next win in place of that one" {
   var bests = Bests.load()
   Fs.free_bytes = 0
-  expect bests.add(fast) == :first and bests.on(186)?.is_saved == false
+  expect bests.add(steady_win) == :first and bests.on(186)?.is_saved == false
   expect Bests.load().on(186) is none
 
   Fs.free_bytes = 1_000_000
-  expect bests.add(middling) == :slower(500) and bests.on(186)?.is_saved == true
-  expect best_files.load(186) == fast
+  expect bests.add(win_10s_late) == :slower(500) and bests.on(186)?.is_saved == true
+  expect best_files.load(186) == steady_win
 }
 
 test "a file that can't be read is known of until it's removed, and other fields are unaffected" {
-  Fs.files["/data/six-wheels/7.best"] = fast.encode()
+  Fs.files[best_file(7)] = steady_win.encode()
   var bests = Bests.load()
-  expect bests.add(middling) == :first and bests.on(186)?.is_saved == true
+  expect bests.add(win_10s_late) == :first and bests.on(186)?.is_saved == true
   expect bests.unreadable.keys() == [7] and bests.on(7) is none
 
-  _ = Fs.files.swap_remove("/data/six-wheels/7.best")
+  _ = Fs.files.swap_remove(best_file(7))
   bests.read(7)
   expect bests.unreadable.is_empty()
 }
 
 test "a best that I may not read isn't taken for a missing one" {
-  Fs.files[file] = middling.encode()
-  Fs.denied = [file]
+  Fs.files[best_file(186)] = win_10s_late.encode()
+  Fs.denied = [best_file(186)]
   var bests = Bests.load()
-  _ = bests.add(fast)
+  _ = bests.add(steady_win)
   expect bests.unreadable.has(186) and bests.on(186)?.is_saved == false
-  expect Fs.files[file] == middling.encode()
+  expect Fs.files[best_file(186)] == win_10s_late.encode()
 }
 
 type Game = first | second
@@ -61,7 +56,7 @@ test "two games agree with a list of every win, whichever order they play in" (s
     match step {
       :restart(game) => games[Int(game)] = Bests.load()
       :win(game, choice) => {
-        (win, to_beat) = (wins[choice], driven.map(each => each.ticks).min())
+        (win, to_beat) = (choices[choice], driven.map(each => each.ticks).min())
         expected: Verdict = match to_beat {
           none => :first
           some(ticks) if win.ticks < ticks => :faster(ticks - win.ticks)

@@ -1,8 +1,9 @@
 import ./controls { Controls }
 import ./field { column_at }
-import ./pilots { hold, late_win, steady }
 import ./season { Season }
 import ./suspension { Stance }
+import ./testing/pilots { hold }
+import ./testing/wins { steady, steady_win }
 
 fn gauge_text(pull: Int, grip: Int) -> Text { gauge(pull, grip, 12).map(run => run.text).join("") }
 
@@ -146,7 +147,7 @@ test "the widest gap fits in 80 columns, and leaves the advice its line" {
   var trip = Trip.new(186, :summer)
   hold(edit trip, steady, 200s)
   hold(edit trip, Controls { throttle: -10, powered: [false; 3] }, 20ms)
-  rows = rows_of(trip, Ghost.new(Frozen.of(late_win(0s))))
+  rows = rows_of(trip, Ghost.new(Frozen.of(steady_win)))
   expect rows[4].contains("reverse 10") and rows[4].ends_with(" m/s  114.2 m ahead of your best")
   expect rows[5] == " Every pair is switched off. Press 4 to power them all."
 }

@@ -1,4 +1,4 @@
-import ./helpers { flat, ramp, sand_in }
+import ./testing/fields { flat, ramp, sand_in }
 
 fn after_scoops(count: Int, direction: Direction) -> Field {
   var field = flat(:sand)

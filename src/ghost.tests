@@ -1,8 +1,8 @@
 import codec
 import random
 import ./controls { Controls }
-import ./pilots { careful_controls, pair_choices }
 import ./rover { Rover }
+import ./testing/pilots { careful_controls, pair_choices }
 
 test "the ghost of a saved win is just where I was at every tick, and then waits" (seed: u32) {
   var rng = random.new(seed), trip = Trip.new(seed, :summer), path = List<Rover>()

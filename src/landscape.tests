@@ -1,5 +1,5 @@
 import extra/tui { Frame }
-import ./helpers { flat, ramp }
+import ./testing/fields { flat, ramp }
 
 // Four rows of cells, each 20 cm high, from 4 to 6 meters along the field.
 fn outline(field: Field, bottom: F64) -> List<Text> {

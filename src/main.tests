@@ -5,12 +5,12 @@ import tasks
 import unix { FakeTerminal }
 import extra/tui
 import ./best_files
-import ./pilots { late_run, late_win }
+import ./testing/wins { best_file, data_home, late_run, steady_win }
 import ./units { ticks_per_second }
 import ./win { Win }
 
 with Env = FakeEnv {
-  vars: Map.of_pairs([("XDG_DATA_HOME", "/data"), ("TERM", "xterm"), ("COLORTERM", "truecolor")]),
+  vars: Map.of_pairs([("XDG_DATA_HOME", data_home), ("TERM", "xterm"), ("COLORTERM", "truecolor")]),
 },
   Fs, Disk, FileInfo, FileControl = FakeDisk.new(),
   Log = FakeLog.new(),
@@ -99,16 +99,13 @@ test "a best is kept if I quit the instant I arrive, and not a frame sooner" {
   expect best_files.load(186)?.ticks == best
 }
 
-const saved_file = "/data/six-wheels/186.best"
-const steady_win = late_win(0s)
-
 // Wins on field 186 after `delay` on the brakes, while its file is empty, and goes on to the next
 // field. The file then becomes `replacement`, and I quit by `key`. Returns the exit status.
 fn quit_with_unsaved_best(delay: Duration, replacement: List<u8>?, key: Str) -> u8 {
   run_as_written()
   (Terminal.columns, Terminal.rows) = (10, 8)
   Env.arguments = ["--field", "186"]
-  Fs.files[saved_file] = []
+  Fs.files[best_file(186)] = []
   Stdin.after(1s, "\r")
   Stdin.after(1_010ms + delay, "ddddd")
   Stdin.after(220s, "n")
@@ -117,8 +114,8 @@ fn quit_with_unsaved_best(delay: Duration, replacement: List<u8>?, key: Str) -> 
     () => main(),
     () => {
       _ = tasks.sleep(221s)
-      _ = Fs.files.swap_remove(saved_file)
-      if replacement is some(contents) { Fs.files[saved_file] = contents }
+      _ = Fs.files.swap_remove(best_file(186))
+      if replacement is some(contents) { Fs.files[best_file(186)] = contents }
     },
   )
 
@@ -138,7 +135,7 @@ test "quitting saves a best once its unreadable file is deleted" {
 
 test "quitting leaves an unreadable file alone, and says that the best wasn't saved" {
   set_time_limit(120s)
-  expect quit_with_unsaved_best(0s, some([]), "q") == 0 and Fs.files[saved_file] == []
+  expect quit_with_unsaved_best(0s, some([]), "q") == 0 and Fs.files[best_file(186)] == []
   expect Log.lines == ["six-wheels: couldn't save the best for field 186"]
 }
 
@@ -151,10 +148,7 @@ test "quitting leaves a faster best that another game has saved, and says nothin
 const seeds: [u32; 3] = [7, 42, 186]
 
 // Saving doesn't replay a run, so these can stand for wins on any field.
-const fast = late_run(0s, :summer)
-const slow = late_run(10s, :summer)
-const slow_in_autumn = late_run(10s, :autumn)
-const runs = [fast, slow, slow_in_autumn]
+const runs = [late_run(0s, :summer), late_run(10s, :summer), late_run(10s, :autumn)]
 
 fn win_on(seed: u32, choice: Choice) -> Win {
   Win.of(seed, runs[choice]) else panic("each of them arrives")
@@ -187,7 +181,7 @@ test "however the game ends, each best is saved, beaten or reported" (
   var app = App.new(186, :summer), expected_files = Map<Text, List<u8>>(), warnings = List<Text>()
   for index, history in histories {
     seed = seeds[index]
-    path = "/data/six-wheels/{seed}.best"
+    path = best_file(seed)
     Fs.files[path] = []
     mine = history.mine.map(choice => win_on(seed, choice))
     if mine is some(win) { _ = app.bests.add(win) }

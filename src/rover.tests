@@ -1,6 +1,6 @@
 import ./controls { Throttle }
 import ./field { Column, column_at }
-import ./helpers { flat, ramp, sand_in }
+import ./testing/fields { flat, ramp, sand_in }
 
 const start = 10 * meter
 

@@ -1,7 +1,8 @@
 import extra/tui { Run }
 import ./controls { Controls }
-import ./pilots { hold, late_win, steady }
 import ./season { Season }
+import ./testing/pilots { hold }
+import ./testing/wins { steady, steady_win }
 
 // Only the front pair is on, and it has spun for long enough to churn the crust.
 fn spinning_front(throttle: Int) -> Trip {
@@ -84,8 +85,6 @@ test "the sky darkens with the season's own afternoon" {
   expect parked_scene(:summer, 3m) == parked_scene(:autumn, 2m)
   expect parked_scene(:summer, 3m) != parked_scene(:winter, 3m)
 }
-
-const steady_win = late_win(0s)
 
 fn ghost_after(ticks: Int) -> Ghost {
   var ghost = Ghost.new(Frozen.of(steady_win))

@@ -1,4 +1,4 @@
-import ./helpers { flat, ramp }
+import ./testing/fields { flat, ramp }
 import ./units { meter }
 
 test "level ground loads the pairs alike" {

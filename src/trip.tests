@@ -2,11 +2,11 @@ import random
 import ./advice { advise }
 import ./controls { Throttle }
 import ./field { column_width }
-import ./helpers { sand_in }
-import ./pilots {
+import ./suspension { Pair, per_pair }
+import ./testing/fields { sand_in }
+import ./testing/pilots {
   as_told, careful_controls, drive, every_pair, hold, is_told_to_rock, line_for, pair_choices,
 }
-import ./suspension { Pair, per_pair }
 import ./units { meter }
 
 test "a careful driver reaches the ridge in every season" (seed: u32) {

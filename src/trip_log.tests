@@ -1,7 +1,7 @@
 import ./controls { Controls }
 import ./dunes { start }
-import ./helpers { flat }
-import ./pilots { careful_controls, drive, hold, pair_choices }
+import ./testing/fields { flat }
+import ./testing/pilots { careful_controls, drive, hold, pair_choices }
 
 fn log_of(trip: Trip) -> Text {
   var session = ui.Session.new((80, 23))

@@ -1,6 +1,7 @@
 // What the screens need around them in a test. A file of tests gets it by saying `with view`.
 import screen_io { ScreenIo }
 import system { FakeDisk, FakeEnv, FakeLog }
+import ./testing/wins { data_home }
 
 // The view only asks whether the terminal has kept up, and this one always has.
 pub type QuickTerminal {}
@@ -11,7 +12,7 @@ pub QuickTerminal is ScreenIo {
   fn draw(self, _text: Str) -> ScreenIo.draw { :done }
 }
 
-with Env = FakeEnv { vars: Map.of_pairs([("XDG_DATA_HOME", "/data")]) },
+with Env = FakeEnv { vars: Map.of_pairs([("XDG_DATA_HOME", data_home)]) },
   Fs, Disk, FileInfo, FileControl = FakeDisk.new(),
   Log = FakeLog.new(),
   ScreenIo = QuickTerminal {}

@@ -3,13 +3,14 @@ import ./best_lines { run_time }
 import ./dunes { goal, start }
 import ./field { column_width }
 import ./ground { Ground }
-import ./pilots { as_told, careful_controls, drive, hold, late_win, pair_choices }
 import ./season { Season }
 import ./testing/game { Game }
 import ./testing/keys { Press, down, escape, left, right, up }
+import ./testing/pilots { as_told, careful_controls, drive, hold, pair_choices }
+import ./testing/wins { best_file, bests_folder, data_home, steady_win, win_10s_late }
 import ./trip { origin_before }
-import ./win { Win }
 import ./units { meter, millimeter, ticks_per_second }
+import ./win { Win }
 
 with view
 
@@ -404,9 +405,6 @@ test "s does nothing during a run, and in the log it starts over in the next sea
   expect game.app.trip == Trip.new(187, :summer)
 }
 
-const steady_win = late_win(0s)
-const saved_file = "/data/six-wheels/186.best"
-
 test "a late start wins in summer" {
   var game = Game.on_briefing(186, :summer)
   game.expect_to_show(["summer", "six minutes", "No best yet"])
@@ -454,7 +452,7 @@ test "a best is saved on the frame that arrives, and lasts through a night in wi
   game.skip(205s)
   expect Fs.files.is_empty()
   game.wait(40ms)
-  saved = Fs.files[saved_file]
+  saved = Fs.files[best_file(186)]
 
   var later = Game.on_briefing(186, :winter)
   later.expect_to_show(["Best 3:25.04 in summer."])
@@ -463,7 +461,7 @@ test "a best is saved on the frame that arrives, and lasts through a night in wi
   later.expect_to_show(["16:30", "Night fell with 6.6 m to go."])
   later.press("l")
   later.expect_to_show(["Best 3:25.04 in summer."])
-  expect Fs.files[saved_file] == saved
+  expect Fs.files[best_file(186)] == saved
 }
 
 test "a slower win in a second game replaces nothing, and its other bests are kept" {
@@ -486,8 +484,8 @@ test "a slower win in a second game replaces nothing, and its other bests are ke
 }
 
 test "a best that's cut in half is reported and left as it is, and the game plays on" {
-  whole = late_win(10s).encode()
-  Fs.files[saved_file] = whole[..whole.size / 2]
+  whole = win_10s_late.encode()
+  Fs.files[best_file(186)] = whole[..whole.size / 2]
   var game = Game.on_briefing(186, :summer)
   game.expect_to_show(["Can't read the saved best for field 186.", "No best yet"])
   game.press("\r")
@@ -495,19 +493,19 @@ test "a best that's cut in half is reported and left as it is, and the game play
   game.drive_steady()
   game.press("l")
   game.expect_to_show(["Can't read the saved best for field 186.", "3:25.04 in summer, not saved"])
-  expect Fs.files[saved_file] == whole[..whole.size / 2]
+  expect Fs.files[best_file(186)] == whole[..whole.size / 2]
 }
 
 test "the briefing names this field if its best can't be read, and otherwise another" {
-  for seed in [7, 42, 186] { Fs.files["/data/six-wheels/{seed}.best"] = [] }
+  for seed in [7, 42, 186] { Fs.files[best_file(u32(seed))] = [] }
   (seed, named) = each((42, 42), (43, 7))
   var game = Game.on_briefing(u32(seed), :summer)
   game.expect_to_show(["Can't read the saved best for field {named}, or for 2 more."])
 }
 
 test "the briefing says if the folder can't be read" {
-  Fs.files[saved_file] = steady_win.encode()
-  Fs.denied = ["/data/six-wheels"]
+  Fs.files[best_file(186)] = steady_win.encode()
+  Fs.denied = [bests_folder]
   var game = Game.on_briefing(7, :summer)
   game.expect_to_show(["Can't read the folder of saved bests."])
 }
@@ -518,7 +516,7 @@ fn prevent_saving(obstacle: Obstacle) {
   match obstacle {
     :no_home => Env.vars = Map()
     :full_disk => Fs.free_bytes = 0
-    :file_in_the_way => Fs.files["/data"] = []
+    :file_in_the_way => Fs.files[data_home] = []
   }
 }
 
@@ -594,7 +592,7 @@ test "with no bests the list says so, and escape goes back to the opening briefi
 }
 
 test "the list has a best that isn't saved, and names one that can't be read" {
-  Fs.files[saved_file] = []
+  Fs.files[best_file(186)] = []
   var game = Game.driving(186, :autumn)
   game.drive_steady()
   game.press("lb")

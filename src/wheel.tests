@@ -1,4 +1,4 @@
-import ./helpers { flat, sand_in }
+import ./testing/fields { flat, sand_in }
 
 // Holds a pull on a pair for a second, and returns how many units it has thrown.
 fn units_thrown(pull: Int, load: Load, ground: Ground) -> Int {

@@ -1,6 +1,7 @@
 import ./controls { Controls }
 import ./dunes { start }
-import ./pilots { careful_controls, drive, hold, late_win, pair_choices }
+import ./testing/pilots { careful_controls, drive, hold, pair_choices }
+import ./testing/wins { win_10s_late }
 import ./units { meter, millimeter }
 
 test "only a run that has arrived is a win" {
@@ -25,13 +26,13 @@ test "a run from further along is no win, even if it backs up past the usual sta
 }
 
 test "a win reads back as it was written, on its own field only" {
-  win = late_win(10s)
-  expect win.ticks == 10_752 and win.season is :summer
-  expect Win.decode(186, win.encode()) == win and Win.decode(187, win.encode()) is none
+  saved = win_10s_late.encode()
+  expect win_10s_late.ticks == 10_752 and win_10s_late.season is :summer
+  expect Win.decode(186, saved) == win_10s_late and Win.decode(187, saved) is none
 }
 
 test "a win that's cut short, added to or changed in any bit can't be read" {
-  saved = late_win(10s).encode()
+  saved = win_10s_late.encode()
   expect Win.decode(186, saved + [0]) is none
   for index in 0..saved.size {
     expect Win.decode(186, saved[..index]) is none

@@ -1,9 +1,9 @@
 // Plays the game through its screens, with no terminal. A file that uses this says `with view`.
 import extra/term_ui as ui
-import /src/app { App }
-import /src/season { Season }
-import /src/units { ticks_per_second }
-import /src/view
+import ../app { App }
+import ../season { Season }
+import ../units { ticks_per_second }
+import ../view
 import ./keys { right }
 
 pub data Game { app: App, session: ui.Session }

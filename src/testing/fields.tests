@@ -1,6 +1,6 @@
 // Fields that several modules' tests drive on.
-import ./field { Column, Field }
-import ./ground { Ground }
+import ../field { Column, Field }
+import ../ground { Ground }
 
 // 30 meters of one kind of ground, which rises by `rise` units in each column.
 pub fn ramp(ground: Ground, rise: Int) -> Field {

@@ -1,12 +1,11 @@
 // Drivers for the tests. They know only what the dashboard shows a player.
-import ./advice { advise }
-import ./controls { Controls, Throttle, full_throttle }
-import ./dunes { start }
-import ./season { Season }
-import ./suspension { Pair }
-import ./trip { Trip }
-import ./units { ticks_per_second }
-import ./win { Win }
+import ../advice { advise }
+import ../controls { Controls, Throttle, full_throttle }
+import ../dunes { start }
+import ../season { Season }
+import ../suspension { Pair }
+import ../trip { Trip }
+import ../units { ticks_per_second }
 
 pub const every_pair = [true, true, true]
 
@@ -73,19 +72,4 @@ pub fn drive(seed: u32, season: Season, pilot: fn(Trip) -> Controls, origin: Int
   var trip = Trip.new(seed, season, origin)
   while trip.outcome() is none { hold(edit trip, pilot(trip), 500ms) }
   trip
-}
-
-// On field 186, this gets across in 3:25.04.
-pub const steady = Controls { throttle: 5 }
-
-// A run on field 186, which waits on the brakes for `delay` and then drives steady.
-pub fn late_run(delay: Duration, season: Season) -> Trip {
-  var trip = Trip.new(186, season)
-  hold(edit trip, Controls {}, delay)
-  hold(edit trip, steady, 206s)
-  trip
-}
-
-pub fn late_win(delay: Duration, season: Season = :summer) -> Win {
-  Win.of(186, late_run(delay, season)) else panic("it started too late")
 }
