@@ -16,3 +16,13 @@ with Env = FakeEnv { vars: Map.of_pairs([("XDG_DATA_HOME", data_home)]) },
   Fs, Disk, FileInfo, FileControl = FakeDisk.new(),
   Log = FakeLog.new(),
   ScreenIo = QuickTerminal {}
+
+pub type Obstacle = no_home | full_disk | file_in_the_way
+
+pub fn prevent_saving(obstacle: Obstacle) {
+  match obstacle {
+    :no_home => Env.vars = Map()
+    :full_disk => Fs.free_bytes = 0
+    :file_in_the_way => Fs.files[data_home] = []
+  }
+}

@@ -1,5 +1,4 @@
 import ./best_files
-import ./best_lines { run_time }
 import ./dunes { goal, start }
 import ./field { column_width }
 import ./ground { Ground }
@@ -10,7 +9,6 @@ import ./testing/pilots { as_told, careful_controls, drive, hold, pair_choices }
 import ./testing/wins { best_file, bests_folder, data_home, steady_win, win_10s_late }
 import ./trip { origin_before }
 import ./units { meter, millimeter, ticks_per_second }
-import ./win { Win }
 
 with view
 
@@ -236,201 +234,6 @@ test "s does nothing during a run, and in the log it starts over in the next sea
   expect game.app.trip == Trip.new(187, :summer)
 }
 
-test "a late start wins in summer" {
-  var game = Game.on_briefing(186, :summer)
-  game.expect_to_show(["summer", "six minutes", "No best yet"])
-  game.press("\r")
-  game.drive_steady(60s)
-  game.press("l")
-  game.expect_to_show(["ridge at 18:37!", "Time 4:25.04. First win here. Best 4:25.04 in summer."])
-}
-
-test "a run that's lost or abandoned never counts" {
-  var game = Game.driving(186, :autumn)
-  game.drive_steady(60s)
-  game.expect_to_show(["18:00", "Night fell with 6.6 m to go."])
-  game.press("l")
-  game.expect_to_show(["No best yet"])
-
-  game.press("t{right.repeat(5)}")
-  game.skip(205s)
-  game.press("ltl")
-  game.expect_to_show(["No best yet"])
-  expect Fs.files.is_empty() and not game.screen().contains("Time")
-}
-
-test "the log compares each win with the best" {
-  var game = Game.driving(186, :autumn)
-  for (delay, clock, line) in [
-    (10s, "17:22", "Time 3:35.04. First win here. Best 3:35.04 in autumn."),
-    (0s, "17:07", "Time 3:25.04. New best by 10.00 s. Best 3:25.04 in autumn."),
-    (0s, "17:07", "Time 3:25.04. Tied with your best. Best 3:25.04 in autumn."),
-    (10s, "17:22", "Time 3:35.04. 10.00 s off your best. Best 3:25.04 in autumn."),
-  ] {
-    game.drive_steady(delay)
-    game.press("l")
-    game.expect_to_show(["ridge at {clock}!", line])
-    game.press("t")
-  }
-
-  game.press("l")
-  expect not game.screen().contains("Time")
-}
-
-test "a best is saved on the frame that arrives, and lasts through a night in winter" {
-  var game = Game.on_briefing(186, :summer)
-  game.press("\r{right.repeat(5)}")
-  game.skip(205s)
-  expect Fs.files.is_empty()
-  game.wait(40ms)
-  saved = Fs.files[best_file(186)]
-
-  var later = Game.on_briefing(186, :winter)
-  later.expect_to_show(["Best 3:25.04 in summer."])
-  later.press("\r")
-  later.drive_steady()
-  later.expect_to_show(["16:30", "Night fell with 6.6 m to go."])
-  later.press("l")
-  later.expect_to_show(["Best 3:25.04 in summer."])
-  expect Fs.files[best_file(186)] == saved
-}
-
-test "a slower win in a second game replaces nothing, and its other bests are kept" {
-  var first = Game.driving(186, :autumn), second = Game.driving(186, :autumn)
-  first.drive_steady()
-  second.drive_steady(10s)
-  second.press("l")
-  second.expect_to_show(["10.00 s off your best. Best 3:25.04"])
-
-  second.press("n")
-  while second.app.trip.outcome() is none {
-    second.app.trip.controls = careful_controls(second.app.trip, pair_choices)
-    second.skip(500ms)
-  }
-
-  for (seed, time) in [(186, "3:25.04"), (187, run_time(second.app.trip.ticks))] {
-    var third = Game.on_briefing(u32(seed), :summer)
-    third.expect_to_show(["Best {time} in autumn."])
-  }
-}
-
-test "a best that's cut in half is reported and left as it is, and the game plays on" {
-  whole = win_10s_late.encode()
-  Fs.files[best_file(186)] = whole[..whole.size / 2]
-  var game = Game.on_briefing(186, :summer)
-  game.expect_to_show(["Can't read the saved best for field 186.", "No best yet"])
-  game.press("\r")
-  expect game.app.ghost is none
-  game.drive_steady()
-  game.press("l")
-  game.expect_to_show(["Can't read the saved best for field 186.", "3:25.04 in summer, not saved"])
-  expect Fs.files[best_file(186)] == whole[..whole.size / 2]
-}
-
-test "the briefing names this field if its best can't be read, and otherwise another" {
-  for seed in [7, 42, 186] { Fs.files[best_file(u32(seed))] = [] }
-  (seed, named) = each((42, 42), (43, 7))
-  var game = Game.on_briefing(u32(seed), :summer)
-  game.expect_to_show(["Can't read the saved best for field {named}, or for 2 more."])
-}
-
-test "the briefing says if the folder can't be read" {
-  Fs.files[best_file(186)] = steady_win.encode()
-  Fs.denied = [bests_folder]
-  var game = Game.on_briefing(7, :summer)
-  game.expect_to_show(["Can't read the folder of saved bests."])
-}
-
-type Obstacle = no_home | full_disk | file_in_the_way
-
-fn prevent_saving(obstacle: Obstacle) {
-  match obstacle {
-    :no_home => Env.vars = Map()
-    :full_disk => Fs.free_bytes = 0
-    :file_in_the_way => Fs.files[data_home] = []
-  }
-}
-
-test "where nothing can be saved, a best counts until I quit" {
-  prevent_saving(each(Obstacle.all))
-  var game = Game.driving(186, :autumn)
-  game.drive_steady()
-  game.press("l")
-  game.expect_to_show(["First win here. Best 3:25.04 in autumn, not saved."])
-  expect not game.screen().contains("Can't read")
-  game.press("t")
-  game.drive_steady(10s)
-  game.press("l")
-  game.expect_to_show(["10.00 s off your best. Best 3:25.04 in autumn, not saved."])
-
-  var later = Game.on_briefing(186, :summer)
-  later.expect_to_show(["No best yet"])
-}
-
-// Saves a careful driver's win on each of these fields.
-fn save_wins(seeds: [u32]) {
-  for seed in seeds {
-    trip = drive(seed, :winter, now => careful_controls(now, pair_choices))
-    _ = best_files.save(Win.of(seed, trip) else panic("care didn't get across"))
-  }
-}
-
-test "b lists the bests by field, and escape goes back to the run as it was" {
-  var game = Game.driving(7, :autumn)
-  _ = best_files.save(steady_win)
-  save_wins([7, 42])
-  game.press("ddddd")
-  game.wait(200ms)
-  game.press("l{right}")
-  (paused, log) = (game.app.trip, game.app.screen)
-  game.press("b")
-  game.wait(1s)
-  expect game.rows() == [
-    "Your bests",
-    "Field Time Season",
-    "> 7 2:35.10 winter",
-    "42 2:39.80 winter",
-    "186 3:25.04 summer",
-    "↑↓ choose enter drive it in autumn escape back q quit",
-  ]
-
-  game.press(escape)
-  expect game.app.screen == log and game.app.trip == paused
-  game.press("b{down}{down}{up}\r")
-  expect game.app.screen is :driving and game.app.seed == 42 and game.app.ghost?.win.seed == 42
-  expect game.app.trip == Trip.new(42, :autumn)
-}
-
-test "the list scrolls to the last of 100 bests" {
-  set_time_limit(120s)
-  save_wins(List.filled_by(100, index => u32(index + 1)))
-  var game = Game.on_briefing(7, :summer)
-  game.press("b")
-  expect not game.rows().any(row => row.starts_with("100 "))
-  game.press(down.repeat(120))
-  expect game.rows().any(row => row.starts_with("> 100 "))
-  game.press("\r")
-  expect game.app.seed == 100 and game.app.trip == Trip.new(100, :summer)
-}
-
-test "with no bests the list says so, and escape goes back to the opening briefing" {
-  var game = Game.on_briefing(7, :summer)
-  game.press("b{down}\r")
-  expect game.rows()[1..]
-    == ["There are none yet. Reach the ridge to set one.", "escape back q quit"]
-  game.press(escape)
-  expect game.app.screen is :briefing
-}
-
-test "the list has a best that isn't saved, and names one that can't be read" {
-  Fs.files[best_file(186)] = []
-  var game = Game.driving(186, :autumn)
-  game.drive_steady()
-  game.press("lb")
-  expect game.rows()[1] == "Can't read the saved best for field 186."
-  expect game.rows()[3] == "> 186 3:25.04 autumn not saved"
-}
-
 test "s and b are shown just where they work, and the keys fit in 80 columns" {
   var game = Game.on_briefing(7, :summer)
   expect game.rows().last() == "enter drive s season b bests q quit"
@@ -441,75 +244,6 @@ test "s and b are shown just where they work, and the keys fit in 80 columns" {
     game.press("{keys}b")
     expect game.app.screen == screen and not game.screen().contains("b bests")
   }
-}
-
-test "a new best is the ghost from the next run, even if it can't be saved" {
-  if each(false, true) { prevent_saving(:no_home) }
-  var game = Game.driving(186, :autumn)
-  expect not game.screen().contains("your best")
-  game.drive_steady(10s)
-  expect game.app.ghost is none
-
-  game.press("lt{right.repeat(5)}")
-  game.skip(20s)
-  game.expect_to_show(["6.8 m ahead of your best"])
-  game.skip(6m)
-  expect game.app.ghost?.win.ticks == 10_752
-
-  game.press("lt{right.repeat(5)}")
-  while game.app.trip.outcome() is none {
-    game.expect_to_show(["Level with your best"])
-    game.skip(2s)
-  }
-}
-
-test "the ghost keeps to my clock, and waits at the ridge" {
-  _ = best_files.save(steady_win)
-  var game = Game.driving(186, :autumn)
-  game.wait(5s)
-  game.expect_to_show(["3.6 m behind your best", "The brakes are on", "▒▒▒▒▒▒▒▒"])
-  game.skip(5s)
-  game.press(right.repeat(5))
-  game.skip(10s)
-  game.expect_to_show(["6.8 m behind your best"])
-
-  for (pause, time, resume) in [("?", 1m, "\r"), ("lb", 1s, "{escape}")] {
-    game.press(pause)
-    game.wait(time)
-    game.press(resume)
-  }
-
-  game.press("l")
-  game.expect_to_show(["6.8 m behind your best"])
-  game.skip(190s)
-  game.expect_to_show(["1.9 m behind your best"])
-  expect game.app.ghost?.trip.outcome() == :arrived
-}
-
-test "a best that another game saves while I'm on the briefing is my ghost" {
-  var game = Game.on_briefing(186, :summer)
-  _ = best_files.save(steady_win)
-  game.press("\r")
-  game.expect_to_show(["Level with your best"])
-}
-
-type Keys = List<Press> where it.size <= 20
-
-test "the same keys give the same run, advice and log with a ghost as without" (keys: Keys) {
-  var alone = Game.driving(186, :autumn)
-  _ = best_files.save(steady_win)
-  var racing = Game.driving(186, :autumn)
-  expect alone.app.ghost is none and racing.app.ghost is not none
-  for press in [right.repeat(5)] + keys.map(key => "{key.keys}") + ["l"] {
-    expect racing.line() == alone.line()
-    alone.skip(3s)
-    racing.skip(3s)
-    alone.press(press)
-    racing.press(press)
-    expect racing.app.trip == alone.app.trip
-  }
-
-  expect racing.screen() == alone.screen()
 }
 
 // Field 186 in winter, after losing to the drift below the ridge and pressing v.
