@@ -1,8 +1,8 @@
 // This runs two copies of the real main on a simulated machine.
 import server/scenarios { HostProcess, read_file_bytes, set_disk_fault, start_command, wait }
-import ./main
-import ./testing/wins { best_file, data_home }
-import ./win { Win }
+import ../main
+import ../testing/wins { best_file, data_home }
+import ../win { Win }
 
 fn start_game(season: Str) -> HostProcess {
   game = start_command("--field 186 --season {season}", has_terminal: true)
