@@ -113,6 +113,20 @@ test "the briefing says if the folder can't be read" {
   game.expect_to_show(["Can't read the folder of saved bests."])
 }
 
+test "bests are under XDG_DATA_HOME, or else LOCALAPPDATA, or else HOME, and only there" {
+  Fs.files["/local/six-wheels/186.best"] = steady_win.encode()
+  Fs.files["/home/me/.local/share/six-wheels/186.best"] = []
+  (xdg, local, best, warnings) = each<(Text, Text, Str, List<Text>)>(
+    ("", "/local", "Best 3:25.04 in summer.", []),
+    ("/missing", "/local", "No best yet.", []),
+    ("", "", "No best yet.", ["Can't read the saved best for field 186."]),
+  )
+  Env.vars = Map.of_pairs([("XDG_DATA_HOME", xdg), ("LOCALAPPDATA", local), ("HOME", "/home/me")])
+  var game = Game.on_briefing(186, :summer)
+  game.expect_to_show([best])
+  expect game.rows().filter(row => row.contains("Can't read")) == warnings
+}
+
 test "where nothing can be saved, a best counts until I quit" {
   prevent_saving(each(Obstacle.all))
   var game = Game.driving(186, :autumn)

@@ -4,7 +4,7 @@ import ../controls { Controls }
 import ../dunes { start }
 import ../field { column_width }
 import ../testing/game { Game }
-import ../testing/keys { Press, left, right }
+import ../testing/keys { Press, escape, left, right }
 import ../testing/pilots { hold }
 import ../trip { Trip, origin_before }
 import ../view
@@ -47,6 +47,43 @@ test "each driving key does just what README.md says" {
       }
     }
   }
+}
+
+test "escape starts the run from the briefing, and goes back to it from the help and the log" {
+  var game = Game.on_briefing(186, :summer)
+  game.press(escape)
+  expect game.line() == "The brakes are on. Press → to drive."
+  game.press("{right.repeat(3)}2")
+  for (key, page) in [("?", "SIX WHEELS"), ("l", "Trip log")] {
+    game.press(key)
+    game.expect_to_show([page])
+    game.press(escape)
+    expect game.app.screen is :driving
+    game.expect_to_show(["forward 3", "middle off"])
+  }
+}
+
+test "the letters work with Caps Lock on" {
+  var game = Game.driving(186, :summer)
+  game.press("DDDAR")
+  game.expect_to_show(["reverse 2"])
+  game.press("P")
+  expect game.app.screen is :help
+  game.press("\r")
+  expect game.app.screen is :driving
+  game.press("L")
+  game.expect_to_show(["Trip log, field 186"])
+  for key in ["N", "T"] {
+    game.press(key)
+    expect game.app.screen is :driving
+    game.press("L")
+    game.expect_to_show(["Trip log, field 187"])
+  }
+
+  game.press("B")
+  game.expect_to_show(["Your bests"])
+  game.press("Q")
+  expect game.session.has_quit()
 }
 
 test "s and b are shown just where they work, and the keys fit in 80 columns" {

@@ -2,7 +2,7 @@
 import tasks
 import ../app { App }
 import ../best_files
-import ../main { play_on_terminal }
+import ../main { last_screen, play_on_terminal }
 import ../testing/wins { best_file, late_run, steady_win }
 import ../win { Win }
 
@@ -15,6 +15,14 @@ test "q quits, and the terminal is put back" {
   Stdin.after(2s, "q")
   expect main.main() == 0 and Terminal.mode is :normal
   expect Stdout.out.contains("Throttle")
+}
+
+test "Q quits too, after playing with Caps Lock on" {
+  run_as_written()
+  Env.arguments = ["--field", "186"]
+  Stdin.after(1s, "\rDDDARP\rLNLTLB")
+  Stdin.after(2s, "Q")
+  expect main.main() == 0 and last_screen().contains("Your bests")
 }
 
 test "Ctrl-C isn't a success" {

@@ -36,6 +36,22 @@ test "the log opens on the deepest rut, and the arrows look along from there" {
   }
 }
 
+test "the close-up stops at either end of the field, and comes straight back" {
+  var game = Game.driving(186, :summer)
+  game.press("l")
+  for (keys, distance) in [
+    (left.repeat(10), "122.0"),
+    (right, "120.0"),
+    (right.repeat(100), "9.9"),  // This is on the far side of the ridge.
+    (left, "7.9"),
+  ] {
+    game.press(keys)
+    game.expect_to_show([
+      "Ruts and piles around v, {distance} m from the ridge, against the old surface",
+    ])
+  }
+}
+
 test "the end of a run opens the log, from which it can't be resumed" {
   var game = Game.driving(7, :autumn)
   game.app.trip = drive(7, :autumn, now => careful_controls(now, pair_choices))

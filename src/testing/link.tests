@@ -1,5 +1,4 @@
 // A simulated link to the terminal, which can be slow or stall.
-
 import tasks
 
 // Between two times it carries only `rate` bytes a second, which may be none, though it first
