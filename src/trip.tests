@@ -32,10 +32,19 @@ test "no steady throttle crosses the field, and nor does care that never shifts 
   expect drive(seed, :autumn, now => careful_controls(now, [every_pair])).outcome() == :nightfall
 }
 
+// What `Trip.new` gives for `origin`. Laying the field out again for every tenth of a meter would
+// make the tests below five times as slow.
+fn moved_to(usual: Trip, origin: Int) -> Trip { Trip { ..usual, rover: Rover.new(origin) } }
+
+test "a run from further along differs only in where the rover is" (seed: u32) {
+  origin = each(start + column_width, goal - column_width)
+  expect Trip.new(seed, :autumn, origin) == moved_to(Trip.new(seed, :autumn), origin)
+}
+
 test "the rover can pull away without spinning from anywhere on a fresh field" (seed: u32) {
-  var trip = Trip.new(seed, :autumn)
+  usual = Trip.new(seed, :autumn)
   for x in start..goal by column_width {
-    (trip.rover, trip.ticks) = (Rover.new(x), 0)
+    var trip = moved_to(usual, x)
     hold(edit trip, careful_controls(trip, pair_choices), 20ms)
     expect trip.rover.speed > 0 and not trip.rover.is_spinning()
   }
@@ -45,14 +54,12 @@ test "wherever it's set down, the rover stays still on its brakes and the field 
   seed: u32,
 ) {
   usual = Trip.new(seed, :winter)
-  var trip = copy usual
   for x in start..goal by column_width {
-    (trip.rover, trip.ticks) = (Rover.new(x), 0)
+    var trip = moved_to(usual, x)
     hold(edit trip, Controls {}, 100ms)
     expect trip.rover == Rover.new(x) and advise(trip) == :parked and trip.hole is none
+    expect trip.field == usual.field
   }
-
-  expect trip.field == usual.field
 }
 
 test "a careful driver reaches the ridge from further along, even in winter" (seed: u32) {
@@ -92,9 +99,9 @@ fn rocks_free(take trip: Trip, pilot: fn(Trip) -> Controls) -> Bool {
 }
 
 test "wherever the rover digs in, rocking gets it out, by momentum or by shifting the power" {
-  fresh = Trip.new(u32(each(1..=3)), :autumn)
+  seed = u32(each(1..=3))
   for x in start..goal by meter {
-    var trip = Trip { ..fresh, rover: Rover.new(x) }
+    var trip = Trip.new(seed, :autumn, x)
     hold(edit trip, Controls { throttle: 10 }, 4s)
     hold(edit trip, Controls { throttle: 0 }, 2s)
     expect rocks_free(trip, now => now.controls)
@@ -103,8 +110,8 @@ test "wherever the rover digs in, rocking gets it out, by momentum or by shiftin
 }
 
 // A rover that has been driven from `x` with `legs`, and then braked.
-fn trapped(fresh: Trip, x: Int, legs: [(Controls, Duration)]) -> Trip {
-  var trip = Trip { ..fresh, rover: Rover.new(x) }
+fn trapped(seed: u32, x: Int, legs: [(Controls, Duration)]) -> Trip {
+  var trip = Trip.new(seed, :autumn, x)
   for (controls, time) in legs { hold(edit trip, controls, time) }
   hold(edit trip, Controls { throttle: 0 }, 2s)
   trip
@@ -171,9 +178,8 @@ test "doing what the screen says gets out of most traps, whichever pairs dug the
   (powered, time) = (each(pair_choices), each(4s, 20s))
   var traps = List<Trip>()
   for seed in 1..=4 {
-    fresh = Trip.new(u32(seed), :autumn)
     for x in start..goal by 2 * meter {
-      var trip = Trip { ..fresh, rover: Rover.new(x) }
+      var trip = Trip.new(u32(seed), :autumn, x)
       hold(edit trip, Controls { throttle: 10, powered }, time)
       if is_told_to_rock(trip) { traps.push(trip) }
     }
@@ -187,9 +193,8 @@ test "in a hole, the line asks for what's missing, waits for its key, and never 
   seed: u32,
 ) {
   var rng = random.new(seed)
-  fresh = Trip.new(seed, :autumn)
   for digging in Digging.all {
-    var trip = trapped(fresh, rng.between(start, goal - meter), legs_of(digging, edit rng))
+    var trip = trapped(seed, rng.between(start, goal - meter), legs_of(digging, edit rng))
     spot = trip.hole?.spot else continue
     for _ in 0..8 {
       throttle = [6, 6, 6, -6, -6, -6, 1, -5, 7, -10][rng.below(10)]
@@ -236,15 +241,15 @@ fn rocks_free_by_the_book(take trip: Trip) -> Bool {
 
 // The deepest traps are on climbs of crust, such as on field 4 from 24 m and field 42 from 46 m.
 test "rocking by the book gets out of a trap that was dug for 20 seconds" {
-  fresh = Trip.new(u32(each(4, 42)), :autumn)
+  seed = u32(each(4, 42))
   for x in start..goal by meter {
-    expect rocks_free_by_the_book(trapped(fresh, x, [(Controls { throttle: 10 }, 20s)]))
+    expect rocks_free_by_the_book(trapped(seed, x, [(Controls { throttle: 10 }, 20s)]))
   }
 }
 
 test "a deep trap holds against any steady throttle, and against care without rocking" {
   (seed, x) = each((u32(4), 24 * meter), (u32(42), 46 * meter))
-  var escape = Escape.new(trapped(Trip.new(seed, :autumn), x, [(Controls { throttle: 10 }, 20s)]))
+  var escape = Escape.new(trapped(seed, x, [(Controls { throttle: 10 }, 20s)]))
   throttle = each(0..=10)
   while not escape.is_over() {
     escape.charge(if throttle == 0 { none } else { throttle })
@@ -292,11 +297,10 @@ fn legs_of(digging: Digging, edit rng: random.Rng) -> List<(Controls, Duration)>
 
 test "however a trap was dug, and on any field, some way of rocking gets out" (seed: u32) {
   var rng = random.new(seed)
-  fresh = Trip.new(seed, :autumn)
   for digging in Digging.all {
     for _ in 0..4 {
       x = rng.between(start, goal - meter)
-      expect can_rock_free(trapped(fresh, x, legs_of(digging, edit rng)))
+      expect can_rock_free(trapped(seed, x, legs_of(digging, edit rng)))
     }
   }
 }
@@ -304,8 +308,7 @@ test "however a trap was dug, and on any field, some way of rocking gets out" (s
 // These were the hardest to leave, of every meter of 300 fields.
 test "some way of rocking gets out of the worst traps" {
   (seed, from, time) = each((30, 24, 20s), (60, 38, 20s), (159, 53, 20s), (58, 50, 60s))
-  fresh = Trip.new(u32(seed), :autumn)
-  expect can_rock_free(trapped(fresh, from * meter, [(Controls { throttle: 10 }, time)]))
+  expect can_rock_free(trapped(u32(seed), from * meter, [(Controls { throttle: 10 }, time)]))
 }
 
 // Whether the rover is under 0.1 m/s, with a pair that's driven spinning in churned sand.
@@ -319,11 +322,7 @@ fn is_digging(trip: Trip) -> Bool {
 
 test "whatever I do, the line is about getting out for just as long as I'm in a hole" (seed: u32) {
   var rng = random.new(seed), spot: Int? = none
-  var trip = Trip {
-    ..Trip.new(seed, :autumn),
-    rover: Rover.new(rng.between(start, goal - 10 * meter)),
-  }
-
+  var trip = Trip.new(seed, :autumn, rng.between(start, goal - 10 * meter))
   while trip.outcome() is none {
     trip.controls = Controls { throttle: rng.between(-10, 10) }
     if rng.chance(0.3) { trip.controls.powered = per_pair(_ => rng.chance(0.5)) }
@@ -368,9 +367,8 @@ test "whatever I do, the line points to the help just when a hole has lasted 90 
 
 test "a rover that's getting nowhere is never left without advice" (seed: u32) {
   var rng = random.new(seed)
-  fresh = Trip.new(seed, :autumn)
   for x in start..goal by meter {
-    var trip = Trip { ..fresh, rover: Rover.new(x) }
+    var trip = Trip.new(seed, :autumn, x)
     powered = pair_choices[rng.below(pair_choices.size)]
     controls = Controls { throttle: rng.between(-5, 5), powered }
     for _ in 0..4 {
@@ -422,8 +420,8 @@ test "wild driving keeps all the sand" (seed: u32, moves: List<Controls>) {
 test "a whole afternoon of thrashing, anywhere on the field, keeps the sand and its scars" (
   seed: u32,
 ) {
-  var rng = random.new(seed), trip = Trip.new(seed, :autumn)
-  trip.rover = Rover.new(rng.between(start, goal - meter))
+  var rng = random.new(seed)
+  var trip = Trip.new(seed, :autumn, rng.between(start, goal - meter))
   sand = sand_in(trip.field).sum()
   while trip.outcome() is none {
     churned = trip.field.columns.map(column => column.is_churned())
