@@ -1,7 +1,9 @@
 import random
 import ./controls { Controls }
 import ./dunes { goal, start }
-import ./testing/pilots { as_told, careful_controls, drive, hold, is_told_to_rock, line_for }
+import ./testing/pilots {
+  as_told, careful_controls, drive, hold, is_told_to_rock, line_for, obedient_controls,
+}
 import ./units { meter }
 
 // The first advice that's given on the way across field 1, once the rover is moving.
@@ -35,21 +37,6 @@ test "a rover in a trap is told to rock" {
   var trip = Trip.new(1, :autumn)
   hold(edit trip, Controls { throttle: 10 }, 30s)
   expect advise(trip) == :dug_in(:set_throttle, false)
-}
-
-// Switches the pairs only when told to, and keeps the throttle within the gauges unless told to
-// add some, or to rock.
-fn obedient_controls(trip: Trip, percent: Int = 95) -> Controls {
-  if is_told_to_rock(trip) { return as_told(trip.controls, line_for(trip)) }
-
-  var controls = trip.controls
-  if advise(trip) == :stalled {
-    controls.nudge_throttle(1)
-    return controls
-  }
-
-  if advise(trip) is some(:shift_from(pair) | :shift_to(pair)) { controls.toggle(pair) }
-  careful_controls(trip, [controls.powered], percent)
 }
 
 test "a driver who minds the gauges and follows the advice reaches the ridge" (seed: u32) {

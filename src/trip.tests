@@ -3,10 +3,12 @@ import ./advice { advise }
 import ./controls { Throttle }
 import ./field { column_width }
 import ./suspension { Pair, per_pair }
+import ./testing/escapes { Escape, rocks_free }
 import ./testing/fields { sand_in }
 import ./testing/pilots {
   as_told, careful_controls, drive, every_pair, hold, is_told_to_rock, line_for, pair_choices,
 }
+import ./testing/traps { Digging, dig_in, legs_of, trapped }
 import ./units { meter }
 
 test "a careful driver reaches the ridge in every season" (seed: u32) {
@@ -81,96 +83,27 @@ test origin_before {
   131_900_000 => 117_000_000
 }
 
-// Backs up and takes a run at the hole, again and again. Returns whether that gets the rover 3
-// meters further on.
-fn rocks_free(take trip: Trip, pilot: fn(Trip) -> Controls) -> Bool {
-  clear = min(trip.rover.x + 3 * meter, goal)
-  for attempt in 0..12 {
-    hold(edit trip, Controls { throttle: -4 }, 1s + 500ms * (attempt % 3))
-    hold(edit trip, Controls { throttle: 5 + attempt % 2 }, 1s)
-    while trip.rover.speed > 0 and trip.rover.x < clear and trip.outcome() is none {
-      hold(edit trip, pilot(trip), 200ms)
-    }
-
-    if trip.rover.x >= clear { return true }
-  }
-
-  false
-}
-
 test "wherever the rover digs in, rocking gets it out, by momentum or by shifting the power" {
   seed = u32(each(1..=3))
   for x in start..goal by meter {
     var trip = Trip.new(seed, :autumn, x)
     hold(edit trip, Controls { throttle: 10 }, 4s)
     hold(edit trip, Controls { throttle: 0 }, 2s)
-    expect rocks_free(trip, now => now.controls)
-      or rocks_free(trip, now => careful_controls(now, pair_choices))
-  }
-}
-
-// A rover that has been driven from `x` with `legs`, and then braked.
-fn trapped(seed: u32, x: Int, legs: [(Controls, Duration)]) -> Trip {
-  var trip = Trip.new(seed, :autumn, x)
-  for (controls, time) in legs { hold(edit trip, controls, time) }
-  hold(edit trip, Controls { throttle: 0 }, 2s)
-  trip
-}
-
-// An attempt to get 3 meters past a trap, within 90 seconds.
-data Escape { trip: Trip, clear: Int, deadline: Int }
-
-fn Escape.new(take trip: Trip) -> Escape {
-  (clear, deadline) = (min(trip.rover.x + 3 * meter, goal), trip.ticks + 90 * ticks_per_second)
-  Escape { trip, clear, deadline }
-}
-
-fn Escape.is_free(self) -> Bool { @trip.rover.x >= @clear }
-
-fn Escape.is_over(self) -> Bool {
-  @is_free() or @trip.ticks >= @deadline or @trip.outcome() is not none
-}
-
-// Goes forward until the rover stops. With no `throttle`, it minds the gauges and shifts the power.
-fn Escape.charge(edit self, throttle: Throttle?) {
-  var has_started = false, looks = 0
-  while not @is_over() and (@trip.rover.speed > 0 or (not has_started and looks < 15)) {
-    controls = throttle.map(notch => Controls { throttle: notch })
-    hold(edit @trip, controls else careful_controls(@trip, pair_choices), 200ms)
-    has_started = has_started or @trip.rover.speed > 0
-    looks += 1
-  }
-}
-
-// Reads the line every 0.4 seconds, and does just what it says. Returns whether that ends the hole
-// on the ridge's side, within 90 seconds.
-fn rocks_free_as_told(take trip: Trip) -> Bool {
-  spot = trip.hole?.spot else panic("it isn't in a hole")
-  var escape = Escape { ..Escape.new(trip), clear: min(spot + 3 * meter, goal) }
-  while not escape.is_over() and is_told_to_rock(escape.trip) {
-    hold(edit escape.trip, as_told(escape.trip.controls, line_for(escape.trip)), 400ms)
-  }
-
-  escape.is_free()
-}
-
-// Floors it from where the rover is, until the screen says that it's dug in.
-fn dig_in(edit trip: Trip, powered: [Bool; 3]) {
-  while not is_told_to_rock(trip) and trip.outcome() is none {
-    hold(edit trip, Controls { throttle: 10, powered }, 1s)
+    expect rocks_free(trip, :near_half_throttle(is_careful: false))
+      or rocks_free(trip, :near_half_throttle(is_careful: true))
   }
 }
 
 test "the advice on the screen frees a rover that dug in with a pair switched off" {
   var trip = Trip.new(42, :autumn)
   dig_in(edit trip, [true, true, false])
-  expect rocks_free_as_told(trip)
+  expect rocks_free(trip, :by_the_line)
 }
 
 test "the advice on the screen frees a rover that has only just dug in" {
   var trip = Trip.new(42, :autumn)
   dig_in(edit trip, every_pair)
-  expect rocks_free_as_told(trip)
+  expect rocks_free(trip, :by_the_line)
 }
 
 // No one way of rocking suits every hole, and README.md has another for the rest.
@@ -185,7 +118,7 @@ test "doing what the screen says gets out of most traps, whichever pairs dug the
     }
   }
 
-  freed = traps.count(trip => rocks_free_as_told(copy trip))
+  freed = traps.count(trip => rocks_free(copy trip, :by_the_line))
   expect traps.size >= 30 and freed * 100 >= traps.size * 95
 }
 
@@ -220,30 +153,11 @@ test "in a hole, the line asks for what's missing, waits for its key, and never 
   }
 }
 
-// This is what README.md advises for a deep hole.
-fn rocks_free_by_the_book(take trip: Trip) -> Bool {
-  far_enough = trip.rover.x - meter
-  var escape = Escape.new(trip), is_careful = true
-  while not escape.is_over() {
-    hold(edit escape.trip, Controls { throttle: -7 }, 600ms)
-    while escape.trip.rover.speed < 0
-        and escape.trip.rover.x > far_enough
-        and not escape.is_over() {
-      hold(edit escape.trip, Controls { throttle: -7 }, 200ms)
-    }
-
-    escape.charge(if is_careful { none } else { 6 })
-    is_careful = not is_careful
-  }
-
-  escape.is_free()
-}
-
 // The deepest traps are on climbs of crust, such as on field 4 from 24 m and field 42 from 46 m.
 test "rocking by the book gets out of a trap that was dug for 20 seconds" {
   seed = u32(each(4, 42))
   for x in start..goal by meter {
-    expect rocks_free_by_the_book(trapped(seed, x, [(Controls { throttle: 10 }, 20s)]))
+    expect rocks_free(trapped(seed, x, [(Controls { throttle: 10 }, 20s)]), :by_the_book)
   }
 }
 
@@ -258,41 +172,14 @@ test "a deep trap holds against any steady throttle, and against care without ro
   expect not escape.is_free()
 }
 
-// Each `style` is one sequence of swings, with their own throttles and lengths.
-fn rocks_free_in_style(take trip: Trip, style: u32) -> Bool {
-  var escape = Escape.new(trip), rng = random.new(style)
-  while not escape.is_over() {
-    hold(edit escape.trip, Controls { throttle: -rng.between(4, 8) }, 200ms * rng.between(3, 20))
-    escape.charge(if rng.chance(0.6) { none } else { rng.between(5, 8) })
-  }
-
-  escape.is_free()
-}
-
 // No one way suits every trap, so this searches. Most need only the first style, and the worst of
 // 200,000 needed about a hundred.
 fn can_rock_free(trip: Trip) -> Bool {
   for style in 0..500 {
-    if rocks_free_in_style(trip, u32(style)) { return true }
+    if rocks_free(trip, :in_style(u32(style))) { return true }
   }
 
   false
-}
-
-type Digging = flooring | backward | one_pair | frantic | aimless
-
-fn legs_of(digging: Digging, edit rng: random.Rng) -> List<(Controls, Duration)> {
-  (ahead, back) = (Controls { throttle: 10 }, Controls { throttle: -10 })
-  match digging {
-    :flooring => [(ahead, 1s * rng.between(4, 60))]
-    :backward => [(back, 30s)]
-    :one_pair => [(Controls { ..ahead, powered: pair_choices[rng.between(4, 6)] }, 30s)]
-    :frantic => List.filled_by(16, index => if index % 2 == 0 { (back, 1s) } else { (ahead, 4s) })
-    :aimless => List.filled_by(10, _ => {
-      powered = pair_choices[rng.below(pair_choices.size)]
-      (Controls { throttle: rng.between(-10, 10), powered }, 100ms * rng.between(1, 60))
-    })
-  }
 }
 
 test "however a trap was dug, and on any field, some way of rocking gets out" (seed: u32) {

@@ -62,6 +62,21 @@ pub fn as_told(take controls: Controls, line: Str) -> Controls {
   controls
 }
 
+// Switches the pairs only when told to, and keeps the throttle within the gauges unless told to
+// add some, or to rock.
+pub fn obedient_controls(trip: Trip, percent: Int = 95) -> Controls {
+  if is_told_to_rock(trip) { return as_told(trip.controls, line_for(trip)) }
+
+  var controls = trip.controls
+  if advise(trip) == :stalled {
+    controls.nudge_throttle(1)
+    return controls
+  }
+
+  if advise(trip) is some(:shift_from(pair) | :shift_to(pair)) { controls.toggle(pair) }
+  careful_controls(trip, [controls.powered], percent)
+}
+
 pub fn hold(edit trip: Trip, controls: Controls, time: Duration) {
   trip.controls = controls
   for _ in 0..time.ms() * ticks_per_second / 1000 { trip.step() }
