@@ -2,7 +2,7 @@ import random
 import ./controls { Controls }
 import ./dunes { goal, start }
 import ./testing/pilots {
-  as_told, careful_controls, drive, hold, is_told_to_rock, line_for, obedient_controls,
+  as_told, drive, hold, is_told_to_rock, line_for, obedient_controls, pair_choices,
 }
 import ./units { meter }
 
@@ -90,7 +90,7 @@ test "in a hole, a line that asks for a key stands out from one that doesn't" (c
   expect advice.is_urgent() != advice.message().contains("Keep")
 }
 
-test "every message fits on a narrow terminal" (advice: Advice) {
+test "every message fits in 80 columns" (advice: Advice) {
   expect advice.message().char_count() < 80
 }
 
@@ -99,4 +99,42 @@ test "advice about a pair names that pair's own key" {
     each((Pair.rear, "rear", 1), (Pair.middle, "middle", 2), (Pair.front, "front", 3))
   message = each(Advice.shift_from(pair), Advice.shift_to(pair)).message()
   expect message.starts_with("The {name} wheels") and message.contains("Press {key} ")
+}
+
+test "a rover that's getting nowhere is never left without advice" (seed: u32) {
+  var rng = random.new(seed)
+  for x in start..goal by meter {
+    var trip = Trip.new(seed, :autumn, x)
+    powered = pair_choices[rng.below(pair_choices.size)]
+    controls = Controls { throttle: rng.between(-5, 5), powered }
+    for _ in 0..4 {
+      var was_advised = false
+      before = trip.rover.traveled
+      for _ in 0..10 {
+        hold(edit trip, controls, 200ms)
+        was_advised = was_advised or advise(trip) is not none
+      }
+
+      expect was_advised or trip.rover.traveled - before > meter / 20 or trip.outcome() is not none
+    }
+  }
+}
+
+test "the run and the sand are the same as with no advice at all" (seed: u32) {
+  var rng = random.new(seed), trip = Trip.new(seed, :autumn)
+  var rover = copy trip.rover, field = copy trip.field
+  while trip.outcome() is none {
+    controls = if is_told_to_rock(trip) {
+      as_told(trip.controls, line_for(trip))
+    } else {
+      Controls { throttle: rng.between(4, 10) }
+    }
+
+    before = trip.ticks
+    hold(edit trip, controls, 400ms)
+    for _ in before..trip.ticks { rover.step(edit field, controls) }
+    expect trip.rover == rover and trip.controls == controls
+  }
+
+  expect trip.field == field
 }
