@@ -1,7 +1,7 @@
 // What the screens say about bests.
 import extra/tui { Run }
 import ./bests { Bests, Verdict }
-import ./dashboard { warning }
+import ./text_styles { warning }
 import ./units { ticks_per_second }
 
 fn hundredths(ticks: Int) -> Text {

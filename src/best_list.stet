@@ -2,7 +2,7 @@
 import extra/term_ui as ui
 import ./best_lines { run_time, unreadable_line }
 import ./bests { Bests }
-import ./dashboard { bold, dim, plain }
+import ./text_styles { bold, dim, plain }
 
 // `seed` is the field that the game is on, and `selected` is a position in `bests.fields()`.
 // Returns that position after any arrow key.

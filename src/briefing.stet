@@ -3,12 +3,12 @@ import extra/term_ui as ui
 import extra/tui { Run, Style }
 import ./best_lines { best_line, unreadable_line }
 import ./bests { Bests }
-import ./dashboard { bold, dim, plain }
 import ./ground { Ground }
 import ./hole { rocking_throttle }
 import ./landscape { color_of, mark_of }
 import ./picture { ghost_color, ghost_shades }
 import ./season { Season }
+import ./text_styles { bold, dim, plain }
 
 const story: List<Text> = [
   "A pair of wheels that pulls harder than it grips will spin, and dig itself in.",

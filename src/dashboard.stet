@@ -9,6 +9,7 @@ import ./ghost { Ghost }
 import ./landscape { color_of }
 import ./scene { driving_color, idle_color, spinning_color, state_color }
 import ./suspension { Pair }
+import ./text_styles { bold, dim, plain, warning }
 import ./trip { Trip }
 import ./units { meter, meters, millimeter }
 
@@ -19,14 +20,6 @@ const gauge_scale = 1200
 const warning_percent = 85
 
 const full_panel_width = 23
-
-pub const warning = Style { color: :rgb(250, 200, 70) }
-
-pub fn plain(text: Str) -> Run { Run { text } }
-
-pub fn dim(text: Str) -> Run { Run { text, style: Style { dim: true } } }
-
-pub fn bold(text: Str) -> Run { Run { text, style: Style { bold: true } } }
 
 // The sun and the rover race along two tracks of the same length.
 pub fn header(trip: Trip) {
@@ -148,11 +141,4 @@ fn lever(throttle: Throttle) -> List<Run> {
     dim("·".repeat(full_throttle - ahead)),
     bold(" {setting.pad_end(12)}"),
   ]
-}
-
-// Lists keys and what they do.
-pub fn key_line(keys: [(Str, Str)]) {
-  ui.canvas(height: :fixed(1), (edit frame) => {
-    frame.put_row(1, 0, keys.flat_map(((key, action)) => [bold(key), dim(" {action}  ")]))
-  })
 }

@@ -5,13 +5,13 @@ import extra/tui { Frame, Run, Style }
 import ./best_lines { best_line, unreadable_line, win_line }
 import ./bests { Bests, Verdict }
 import ./camera { in_meters }
-import ./dashboard { bold, dim, plain }
 import ./dunes { goal }
 import ./field { Field, column_width, unit_height }
 import ./landscape { color_of, deep_sand }
 import ./picture { Picture, rgb }
 import ./scene { driving_color, spinning_color }
 import ./suspension { Pair, wheel_radius }
+import ./text_styles { bold, dim, plain }
 import ./trip { Trip }
 import ./units { meters, millimeter }
 

@@ -5,9 +5,10 @@ import ./app { App, Screen }
 import ./best_list
 import ./briefing
 import ./controls { Controls }
-import ./dashboard { bold, key_line, warning }
+import ./dashboard
 import ./pace { frame_time, ticks_per_frame, wait_for_terminal }
 import ./scene
+import ./text_styles { bold, key_line, warning }
 import ./trip { Trip }
 import ./trip_log
 
