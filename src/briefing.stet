@@ -5,7 +5,7 @@ import ./best_lines { best_line, unreadable_line }
 import ./bests { Bests }
 import ./ground { Ground }
 import ./hole { rocking_throttle }
-import ./landscape { color_of, mark_of }
+import ./palette { color_of, mark_of }
 import ./picture { ghost_color, ghost_shades }
 import ./season { Season }
 import ./text_styles { bold, dim, plain }

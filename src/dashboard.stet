@@ -6,8 +6,7 @@ import ./camera { in_meters }
 import ./controls { Throttle, full_throttle }
 import ./dunes { goal, start }
 import ./ghost { Ghost }
-import ./landscape { color_of }
-import ./scene { driving_color, idle_color, spinning_color, state_color }
+import ./palette { color_of, driving_color, idle_color, spinning_color, state_color }
 import ./suspension { Pair }
 import ./text_styles { bold, dim, plain, warning }
 import ./trip { Trip }

@@ -2,29 +2,9 @@
 import ./camera { Camera, Point, in_meters, speckle, whole }
 import ./dunes { goal }
 import ./field { Column, Field, column_width, unit_height }
-import ./ground { Ground }
+import ./palette { color_of, deep_sand }
 import ./picture { Picture, Rgb, rgb }
 
-pub table color_of(ground: Ground) -> Rgb {
-  :rock    => rgb(168, 172, 180)
-  :crust   => rgb(168, 62, 44)
-  :packed  => rgb(122, 94, 52)
-  :sand    => rgb(226, 138, 66)
-  :drift   => rgb(252, 222, 150)
-  :churned => rgb(84, 44, 32)
-}
-
-// These tell the kinds of ground apart without color.
-pub table mark_of(ground: Ground) -> Str {
-  :rock    => "#"
-  :crust   => "="
-  :packed  => "_"
-  :sand    => "·"
-  :drift   => "~"
-  :churned => "x"
-}
-
-pub const deep_sand = rgb(150, 84, 50)
 const night = rgb(16, 18, 44)
 const sunlight = rgb(255, 226, 150)
 

@@ -21,11 +21,6 @@ test "a hole and its pile show in the outline of the ground" {
   expect lines[1].char_list()[5] is '▃'..='▅' and lines[2].char_list()[10] is '▄'..='▆'
 }
 
-test "every kind of ground has its own color and mark" {
-  expect Set.of(Ground.all.map(ground => color_of(ground))).size == Ground.all.size
-  expect Set.of(Ground.all.map(ground => "{mark_of(ground)}")).size == Ground.all.size
-}
-
 test "a rut has the color of churned sand, and of packed sand once it's rolled" {
   var field = flat(:drift)
   expect color_below(field.columns[50], 0.1) == color_of(:drift)

@@ -3,7 +3,8 @@ import extra/tui { Frame, Style }
 import ./camera { Camera, Point, in_meters, speckle }
 import ./dunes { goal }
 import ./ghost { Ghost }
-import ./landscape { color_of, column_near, height_at, mark_of }
+import ./landscape { column_near, height_at }
+import ./palette { color_of, driving_color, mark_of, state_color }
 import ./picture { Picture, Rgb, rgb }
 import ./rover { end_margin }
 import ./suspension { Pair, Stance, per_pair, pivot_height, wheel_radius, wheel_spacing }
@@ -18,10 +19,6 @@ const hull = rgb(236, 234, 226)
 const strut = rgb(186, 190, 198)
 const tire = rgb(30, 30, 38)
 const gold = rgb(226, 178, 58)
-
-pub const driving_color = rgb(96, 220, 130)
-pub const spinning_color = rgb(255, 84, 64)
-pub const idle_color = rgb(128, 128, 138)
 
 // Draws the scene, with a row below it that marks the kind of ground.
 pub fn draw(edit frame: Frame, trip: Trip, ghost: Ghost? = none) {
@@ -148,11 +145,6 @@ fn body_color(x: F64, y: F64) -> Rgb? {
   }
 
   none
-}
-
-pub fn state_color(trip: Trip, pair: Pair) -> Rgb {
-  if trip.rover.wheel(pair).is_spinning() { return spinning_color }
-  if trip.controls.is_powered(pair) { driving_color } else { idle_color }
 }
 
 // The tire has three bright cleats, which show how it's turning.

@@ -1,5 +1,6 @@
 import extra/tui { Run }
 import ./controls { Controls }
+import ./palette { idle_color, spinning_color }
 import ./season { Season }
 import ./testing/pilots { hold }
 import ./testing/wins { steady, steady_win }

@@ -7,9 +7,8 @@ import ./bests { Bests, Verdict }
 import ./camera { in_meters }
 import ./dunes { goal }
 import ./field { Field, column_width, unit_height }
-import ./landscape { color_of, deep_sand }
+import ./palette { color_of, deep_sand, driving_color, spinning_color }
 import ./picture { Picture, rgb }
-import ./scene { driving_color, spinning_color }
 import ./suspension { Pair, wheel_radius }
 import ./text_styles { bold, dim, plain }
 import ./trip { Trip }
