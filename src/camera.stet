@@ -1,6 +1,5 @@
 // Maps between the world, in meters, and a picture's pixels.
 import ./picture { Picture, Rgb }
-import ./units { meter }
 
 pub data Point { x: F64, y: F64 }
 
@@ -10,8 +9,6 @@ pub fn Point.plus(self, x: F64, y: F64) -> Point { Point { x: @x + x, y: @y + y 
 pub fn Point.toward(self, other: Point, amount: F64) -> Point {
   @plus((other.x - @x) * amount, (other.y - @y) * amount)
 }
-
-pub fn in_meters(length: Int) -> F64 { F64(length) / F64(meter) }
 
 // `corner` is at the picture's bottom left, and `pixel` is a pixel's size.
 pub data Camera { corner: Point, pixel: F64 }

@@ -2,7 +2,6 @@
 import extra/term_ui as ui
 import extra/tui { Frame, Run, Style }
 import ./advice { advise, key_for }
-import ./camera { in_meters }
 import ./controls { Throttle, full_throttle }
 import ./dunes { goal, start }
 import ./ghost { Ghost }
@@ -10,7 +9,7 @@ import ./palette { color_of, driving_color, idle_color, spinning_color, state_co
 import ./suspension { Pair }
 import ./text_styles { bold, dim, plain, warning }
 import ./trip { Trip }
-import ./units { meter, meters, millimeter }
+import ./units { float_meters, meter, meters_text, millimeter }
 
 // A full gauge stands for this many newtons.
 const gauge_scale = 1200
@@ -49,7 +48,7 @@ pub fn instruments(trip: Trip, ghost: Ghost?) {
       draw_pair(edit frame, trip, pair, 1 + Int(pair) * width, max(width - 3, 0))
     }
 
-    speed = in_meters(trip.rover.speed.abs()).to_fixed(2)
+    speed = float_meters(trip.rover.speed.abs()).to_fixed(2)
     gap = if ghost is some(best) { gap_line(trip.rover.x - best.trip.rover.x) } else { "" }
     frame.put_row(1, 3, lever(trip.controls.throttle) + [plain("{speed} m/s  "), bold(gap)])
     if advise(trip) is some(tip) {
@@ -67,7 +66,7 @@ pub fn instruments(trip: Trip, ghost: Ghost?) {
 // `lead` is how far the rover is ahead of the ghost.
 fn gap_line(lead: Int) -> Text {
   if lead.abs() < 100 * millimeter { return "Level with your best" }
-  "{meters(lead.abs())} {if lead > 0 { "ahead of" } else { "behind" }} your best"
+  "{meters_text(lead.abs())} {if lead > 0 { "ahead of" } else { "behind" }} your best"
 }
 
 fn draw_pair(edit frame: Frame, trip: Trip, pair: Pair, left: Int, width: Int) {

@@ -1,9 +1,10 @@
 // Draws the sky and the ground.
-import ./camera { Camera, Point, in_meters, speckle, whole }
+import ./camera { Camera, Point, speckle, whole }
 import ./dunes { goal }
 import ./field { Column, Field, column_width, unit_height }
 import ./palette { color_of, deep_sand }
 import ./picture { Picture, Rgb, rgb }
+import ./units { float_meters }
 
 const night = rgb(16, 18, 44)
 const sunlight = rgb(255, 226, 150)
@@ -42,21 +43,21 @@ pub fn draw_sky(edit picture: Picture, camera: Camera, hour: F64) {
 
 // The column at `x` meters. Beyond either end of the field, the ground carries on as it ended.
 pub fn column_near(field: Field, x: F64) -> Column {
-  field.columns[whole(x / in_meters(column_width)).clamp(0, field.columns.size - 1)]
+  field.columns[whole(x / float_meters(column_width)).clamp(0, field.columns.size - 1)]
 }
 
 // The height in meters at `x`, on a line through the middles of the columns.
 pub fn height_at(field: Field, x: F64, height_of: fn(Column) -> Int) -> F64 {
-  width = in_meters(column_width)
+  width = float_meters(column_width)
   left = F64(height_of(column_near(field, x - width / 2.0)))
   right = F64(height_of(column_near(field, x + width / 2.0)))
-  (left + (right - left) * (x / width - 0.5).floor_mod(1.0)) * in_meters(unit_height)
+  (left + (right - left) * (x / width - 0.5).floor_mod(1.0)) * float_meters(unit_height)
 }
 
 // The color of a column at `depth` meters below its top.
 fn color_below(column: Column, depth: F64) -> Rgb {
-  piled = in_meters(max(column.gain(), 0) * unit_height)
-  if column.sand == 0 or depth > in_meters(column.sand * unit_height) {
+  piled = float_meters(max(column.gain(), 0) * unit_height)
+  if column.sand == 0 or depth > float_meters(column.sand * unit_height) {
     color_of(:rock).mix(night, 0.65 * depth.clamp(0.0, 1.0))
   } else if depth < piled + topsoil {
     color_of(column.ground())
@@ -72,7 +73,7 @@ pub fn draw_ground(edit picture: Picture, camera: Camera, field: Field, hour: F6
     top = height_at(field, along, each => each.top())
 
     // The shadow of evening covers the dunes, but the top of the ridge stays in the sun.
-    sunlit = ((along - in_meters(goal)) / 3.0 + 1.0).clamp(0.0, 1.0)
+    sunlit = ((along - float_meters(goal)) / 3.0 + 1.0).clamp(0.0, 1.0)
     picture.fill_column(x, (top - camera.corner.y) / camera.pixel, pixels => {
       depth = pixels * camera.pixel
       grain = speckle(whole(along / camera.pixel), whole((top - depth) / camera.pixel))

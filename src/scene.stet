@@ -1,6 +1,6 @@
 // The view from the side: the rover on its suspension, in the landscape.
 import extra/tui { Frame, Style }
-import ./camera { Camera, Point, in_meters, speckle }
+import ./camera { Camera, Point, speckle }
 import ./dunes { goal }
 import ./ghost { Ghost }
 import ./landscape { column_near, height_at }
@@ -9,7 +9,7 @@ import ./picture { Picture, Rgb, rgb }
 import ./rover { end_margin }
 import ./suspension { Pair, Stance, per_pair, pivot_height, wheel_radius, wheel_spacing }
 import ./trip { Trip }
-import ./units { slope_scale }
+import ./units { float_meters, slope_scale }
 import ./wheel { Wheel }
 
 // At least this many meters are in view.
@@ -60,14 +60,14 @@ pub fn draw(edit frame: Frame, trip: Trip, ghost: Ghost? = none) {
 fn hubs_of(trip: Trip) -> [Point; 3] {
   stance = Stance.on(trip.field, trip.rover.x)
   per_pair(pair => Point {
-    x: in_meters(trip.rover.x + pair.offset),
-    y: in_meters(stance.height(pair) + wheel_radius) - 0.04,
+    x: float_meters(trip.rover.x + pair.offset),
+    y: float_meters(stance.height(pair) + wheel_radius) - 0.04,
   })
 }
 
 // The lander stands where the rover can back no further, and a flag stands on the ridge.
 fn draw_landmarks(edit picture: Picture, camera: Camera, trip: Trip) {
-  lander = standing_at(trip, in_meters(end_margin - wheel_spacing - wheel_radius) - 0.9)
+  lander = standing_at(trip, float_meters(end_margin - wheel_spacing - wheel_radius) - 0.9)
   for side in [-1.0, 1.0] {
     camera.line(edit picture, lander.plus(0.85 * side, 0.0), lander.plus(0.4 * side, 0.7), strut)
   }
@@ -80,7 +80,7 @@ fn draw_landmarks(edit picture: Picture, camera: Camera, trip: Trip) {
     }
   })
 
-  pole = standing_at(trip, in_meters(goal + wheel_spacing + wheel_radius) + 0.2)
+  pole = standing_at(trip, float_meters(goal + wheel_spacing + wheel_radius) + 0.2)
   camera.line(edit picture, pole, pole.plus(0.0, 1.5), hull)
   camera.shape(edit picture, pole.plus(0.0, 1.3), 0.7, (x, y) => {
     if x > 0.0 and y.abs() < 0.22 - 0.3 * x { driving_color } else { none }
@@ -95,7 +95,7 @@ fn draw_rover(edit picture: Picture, camera: Camera, trip: Trip, hubs: [Point; 3
   stance = Stance.on(trip.field, trip.rover.x)
   pitch = (F64(stance.pitch()) / F64(slope_scale)).atan()
   tilt = (F64(stance.bogie_tilt()) / F64(slope_scale)).atan()
-  bogie = turned(hubs[0].toward(hubs[1], 0.5), tilt, 0.0, in_meters(pivot_height))
+  bogie = turned(hubs[0].toward(hubs[1], 0.5), tilt, 0.0, float_meters(pivot_height))
   body = turned(hubs[0].toward(hubs[1], 0.5).toward(hubs[2], 1.0 / 3.0), pitch, 0.0, 0.7)
   knee = turned(hubs[2], pitch, -0.1, 0.45)
 
@@ -149,8 +149,8 @@ fn body_color(x: F64, y: F64) -> Rgb? {
 
 // The tire has three bright cleats, which show how it's turning.
 fn draw_wheel(edit picture: Picture, camera: Camera, trip: Trip, pair: Pair, hub: Point) {
-  radius = in_meters(wheel_radius)
-  angle = in_meters(trip.rover.wheel(pair).rotation) / radius
+  radius = float_meters(wheel_radius)
+  angle = float_meters(trip.rover.wheel(pair).rotation) / radius
   camera.shape(edit picture, hub, radius, (x, y) => {
     if x.hypot(y) > radius + 0.01 { return none }
     is_cleat = x.hypot(y) > 0.6 * radius and (3.0 * (y.atan2(x) + angle)).cos() > 0.6
@@ -162,7 +162,7 @@ fn draw_wheel(edit picture: Picture, camera: Camera, trip: Trip, pair: Pair, hub
 fn draw_spray(edit picture: Picture, camera: Camera, trip: Trip, wheel: Wheel, hub: Point) {
   if not wheel.is_spinning() or column_near(trip.field, hub.x).ground() is :rock { return }
 
-  strength = min(in_meters(wheel.slip.abs()), 1.0)
+  strength = min(float_meters(wheel.slip.abs()), 1.0)
   behind = -F64(wheel.slip.sign())
   for grain in 0..(3.0 + 14.0 * strength).to_int_clamped(0, 17) {
     flight = (F64(trip.ticks) / 25.0 + speckle(grain, 1)).floor_mod(1.0)

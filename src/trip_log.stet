@@ -4,7 +4,6 @@ import extra/term_ui as ui
 import extra/tui { Frame, Run, Style }
 import ./best_lines { best_line, unreadable_line, win_line }
 import ./bests { Bests, Verdict }
-import ./camera { in_meters }
 import ./dunes { goal }
 import ./field { Field, column_width, unit_height }
 import ./palette { color_of, deep_sand, driving_color, spinning_color }
@@ -12,7 +11,7 @@ import ./picture { Picture, rgb }
 import ./suspension { Pair, wheel_radius }
 import ./text_styles { bold, dim, plain }
 import ./trip { Trip }
-import ./units { meters, millimeter }
+import ./units { float_meters, meters_text, millimeter }
 
 const backdrop = rgb(24, 20, 28)
 
@@ -43,15 +42,15 @@ pub fn show(trip: Trip, seed: u32, focus: Int, bests: Bests, verdict: Verdict?) 
 pub fn headline(trip: Trip) -> Text {
   match trip.outcome() {
     some(:arrived) => "You reached the sunny ridge at {trip.clock()}!"
-    some(:nightfall) => "Night fell with {meters(trip.distance_left())} to go."
-    none => "It's {trip.clock()}, with {meters(trip.distance_left())} to go."
+    some(:nightfall) => "Night fell with {meters_text(trip.distance_left())} to go."
+    none => "It's {trip.clock()}, with {meters_text(trip.distance_left())} to go."
   }
 }
 
 // How this run compares with the best, or why it can't.
 fn standing(trip: Trip, verdict: Verdict?) -> Text {
   if not trip.is_from_usual_start() {
-    return "Started {meters(goal - trip.rover.origin)} from the ridge. Not timed. "
+    return "Started {meters_text(goal - trip.rover.origin)} from the ridge. Not timed. "
   }
 
   if verdict is some(how) { "{win_line(trip.ticks, how)} " } else { "" }
@@ -63,17 +62,17 @@ fn draw_distances(edit frame: Frame, trip: Trip) {
   longest = trip.rover.wheels.map(wheel => wheel.turned).max() else panic("there are three pairs")
   scale = Scale { cells: max(frame.columns - 52, 0), length: max(max(longest, traveled), 1) }
 
-  frame.put_row(1, 2, [bold("Traveled".pad_end(20)), plain(meters(traveled).pad_start(9))])
+  frame.put_row(1, 2, [bold("Traveled".pad_end(20)), plain(meters_text(traveled).pad_start(9))])
   frame.put_row(32, 2, scale.bar(traveled, traveled))
   for pair in Pair.all {
     turned = trip.rover.wheel(pair).turned
-    turns = in_meters(turned) / (tau * in_meters(wheel_radius))
+    turns = float_meters(turned) / (tau * float_meters(wheel_radius))
     frame.put_row(
       1,
       3 + Int(pair),
       [
         plain("{pair.name.pad_end(6)}{turns.to_fixed(1).pad_start(6)} turns ="),
-        plain("{meters(turned).pad_start(9)}  "),
+        plain("{meters_text(turned).pad_start(9)}  "),
       ]
         + scale.bar(turned, traveled)
         + [dim(" {percent_spun(turned, traveled)}% spun away")],
@@ -102,7 +101,7 @@ fn percent_spun(turned: Int, traveled: Int) -> Int {
 
 fn ground_summary(field: Field) -> Text {
   deepest = field.deepest_rut() else return "No ruts: the sand lies just as you found it."
-  churned = meters(field.columns.count(column => column.is_churned()) * column_width)
+  churned = meters_text(field.columns.count(column => column.is_churned()) * column_width)
   depth = -field.columns[deepest].gain() * unit_height / millimeter
   dug = field.columns.sum(column => max(-column.gain(), 0))
   piled = field.columns.sum(column => max(column.gain(), 0))
@@ -158,7 +157,7 @@ fn draw_close_up(edit frame: Frame, field: Field, focus: Int) {
   }
 
   picture.show(edit frame)
-  from_ridge = meters((goal - focus * column_width).abs())
+  from_ridge = meters_text((goal - focus * column_width).abs())
   caption = "Ruts and piles around v, {from_ridge} from the ridge, against the old surface"
   frame.put(1, frame.rows - 1, caption, Style { dim: true })
 }

@@ -9,13 +9,15 @@ pub const slope_scale = 1000
 
 pub const ticks_per_second = 50
 
+pub fn float_meters(length: Int) -> F64 { F64(length) / F64(meter) }
+
 // This rounds up, so that a rover that's just short never has 0.0 m to go.
-pub fn meters(length: Int) -> Text {
+pub fn meters_text(length: Int) -> Text {
   tenths = length.ceil_div(100 * millimeter)
   "{tenths / 10}.{tenths % 10} m"
 }
 
-test meters {
+test meters_text {
   0         => "0.0 m"
   1         => "0.1 m"
   1_200_000 => "1.2 m"
