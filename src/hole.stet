@@ -22,7 +22,7 @@ const ticks_to_grind_out = 15 * ticks_per_second
 
 // How far to back up, by turns. With just one length, the rover can fall into a rhythm that gets
 // nowhere.
-const run_ups = [1000 * millimeter, 700 * millimeter, 500 * millimeter]
+const backing_distances = [1000 * millimeter, 700 * millimeter, 500 * millimeter]
 
 // By this time the line has got out of most holes, so it's worth trying the help's way.
 const ticks_of_patience = 90 * ticks_per_second
@@ -32,11 +32,11 @@ pub type Cue = switch_all_on | set_throttle | keep_backing | keep_charging | bac
 
 pub fn Cue.asks_for_key(self) -> Bool { self is not :keep_backing | :keep_charging }
 
-// Once a swing is judged, the verdict stands, so that the advice can't waver.
-type Verdict = getting_out | turn_around
+// Once a swing is judged, the decision stands, so that the advice can't waver.
+type Decision = carry_on | turn_around
 
 // A stretch in which the controls are left alone.
-data Swing { controls: Controls, from: Int, ticks: Size = 0, verdict: Verdict? = none }
+data Swing { controls: Controls, from: Int, ticks: Size = 0, decision: Decision? = none }
 
 pub type Hole {
   // Where the rover dug in.
@@ -45,7 +45,7 @@ pub type Hole {
   pub readonly ticks: Size = 0,
   swing: Swing,
   // How many times it has been time to stop backing up.
-  run_ups_made: Size = 0,
+  times_backed_up: Size = 0,
 }
 
 pub fn Hole.is_stubborn(self) -> Bool { @ticks >= ticks_of_patience }
@@ -73,17 +73,21 @@ pub fn hole_after(before: Hole?, rover: Rover, field: Field, controls: Controls)
 
 fn Hole.watch_swing(edit self, rover: Rover, field: Field, controls: Controls) {
   if controls != @swing.controls { @swing = Swing { controls, from: rover.x } }
-  if @swing.verdict is not none or setup_cue(controls) is not none { return }
+  if @swing.decision is not none or setup_cue(controls) is not none { return }
 
   @swing.ticks += 1
   is_slow = @swing.ticks >= ticks_to_turn and rover.speed * controls.throttle.sign() < swing_speed
   if controls.throttle > 0 {
     if not is_slow { return }
-    @swing.verdict = if @will_get_out(rover, field, controls) { :getting_out } else { :turn_around }
-  } else if is_slow or @swing.from - rover.x >= run_ups[@run_ups_made % run_ups.size] {
-    @swing.verdict = :turn_around
-    @run_ups_made += 1
+    @swing.decision = if @will_get_out(rover, field, controls) { :carry_on } else { :turn_around }
+  } else if is_slow or @swing.from - rover.x >= @backing_distance() {
+    @swing.decision = :turn_around
+    @times_backed_up += 1
   }
+}
+
+fn Hole.backing_distance(self) -> Int {
+  backing_distances[@times_backed_up % backing_distances.size]
 }
 
 // Tries the rest of a charge on a copy of the run.
@@ -115,7 +119,7 @@ pub fn Hole.cue(self, controls: Controls) -> Cue {
   if setup_cue(controls) is some(cue) { return cue }
 
   // This answers r at once, and doesn't wait for the tick that starts the next swing.
-  is_time_to_turn = @swing.controls == controls and @swing.verdict == :turn_around
+  is_time_to_turn = @swing.controls == controls and @swing.decision == :turn_around
   match (controls.throttle > 0, is_time_to_turn) {
     (true, false) => :keep_charging
     (true, true) => :back_up

@@ -12,16 +12,20 @@ const sunlight = rgb(255, 226, 150)
 // The ground shows its kind to this depth, in meters.
 const topsoil = 0.2
 
-// How far the light has failed, from 0 to 1, when `hour` of the afternoon has gone.
-pub fn dusk(hour: F64) -> F64 { hour.powi(4) }
+// How far the light has failed, from 0 to 1, when this fraction of the afternoon has gone.
+pub fn dusk(daylight_used: F64) -> F64 { daylight_used.powi(4) }
 
 // The sky is butterscotch by day. As on Mars, it turns blue around the setting sun.
-pub fn draw_sky(edit picture: Picture, camera: Camera, hour: F64) {
+pub fn draw_sky(edit picture: Picture, camera: Camera, daylight_used: F64) {
   (width, height) = (F64(picture.width), F64(picture.height))
-  zenith = rgb(132, 92, 88).mix(night, dusk(hour))
-  horizon = rgb(206, 162, 136).mix(rgb(92, 94, 138), dusk(hour))
-  glow = rgb(236, 204, 170).mix(rgb(130, 176, 236), dusk(hour))
-  sun = Point { x: width * (0.62 - 0.56 * hour), y: height * (0.92 - 0.5 * hour * hour) }
+  darkness = dusk(daylight_used)
+  zenith = rgb(132, 92, 88).mix(night, darkness)
+  horizon = rgb(206, 162, 136).mix(rgb(92, 94, 138), darkness)
+  glow = rgb(236, 204, 170).mix(rgb(130, 176, 236), darkness)
+  sun = Point {
+    x: width * (0.62 - 0.56 * daylight_used),
+    y: height * (0.92 - 0.5 * daylight_used * daylight_used),
+  }
 
   for x in 0..picture.width {
     // The hills are far off, so they slide by slowly.
@@ -31,11 +35,11 @@ pub fn draw_sky(edit picture: Picture, camera: Camera, hour: F64) {
       from_sun = (F64(x) - sun.x).hypot(F64(y) - sun.y) / height
       sky = horizon.mix(zenith, 2.0 * F64(y) / height - 0.9).mix(glow, 0.8 - 3.0 * from_sun)
       if F64(y) < skyline {
-        picture.put_scenery(x, y, horizon.mix(rgb(110, 84, 104), 0.45).mix(night, 0.2 * dusk(hour)))
+        picture.put_scenery(x, y, horizon.mix(rgb(110, 84, 104), 0.45).mix(night, 0.2 * darkness))
       } else {
         picture.put_scenery(x, y, sky)
         if from_sun < 0.05 { picture.put(x, y, rgb(255, 252, 240)) }
-        if speckle(x, y) < 0.03 * (dusk(hour) - 0.6) { picture.put(x, y, rgb(190, 196, 230)) }
+        if speckle(x, y) < 0.03 * (darkness - 0.6) { picture.put(x, y, rgb(190, 196, 230)) }
       }
     }
   }
@@ -66,7 +70,7 @@ fn color_below(column: Column, depth: F64) -> Rgb {
   }
 }
 
-pub fn draw_ground(edit picture: Picture, camera: Camera, field: Field, hour: F64) {
+pub fn draw_ground(edit picture: Picture, camera: Camera, field: Field, daylight_used: F64) {
   for x in 0..picture.width {
     along = camera.point_at(x, 0).x
     column = column_near(field, along)
@@ -78,7 +82,7 @@ pub fn draw_ground(edit picture: Picture, camera: Camera, field: Field, hour: F6
       depth = pixels * camera.pixel
       grain = speckle(whole(along / camera.pixel), whole((top - depth) / camera.pixel))
       color_below(column, depth)
-        .mix(night, 0.1 * grain + 0.4 * dusk(hour) * (1.0 - sunlit))
+        .mix(night, 0.1 * grain + 0.4 * dusk(daylight_used) * (1.0 - sunlit))
         .mix(sunlight, sunlit * (0.75 - 1.5 * depth))
     })
   }

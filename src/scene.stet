@@ -24,7 +24,7 @@ const gold = rgb(226, 178, 58)
 pub fn draw(edit frame: Frame, trip: Trip, ghost: Ghost? = none) {
   var picture = Picture.new(frame.columns, max(frame.rows - 1, 0))
   hubs = hubs_of(trip)
-  hour = F64(trip.ticks) / F64(trip.season.afternoon_ticks())
+  daylight_used = F64(trip.ticks) / F64(trip.season.afternoon_ticks())
 
   // The camera ignores the ruts, so that the rover is seen to sink, and it looks a little ahead.
   level = [-1.0, 0.0, 1.0, 2.0].sum(ahead => {
@@ -34,8 +34,8 @@ pub fn draw(edit frame: Frame, trip: Trip, ghost: Ghost? = none) {
   subject = Point { x: hubs[1].x, y: level / 4.0 }
   camera = Camera.new(picture, span, subject, Point { x: 0.33, y: 0.26 })
 
-  landscape.draw_sky(edit picture, camera, hour)
-  landscape.draw_ground(edit picture, camera, trip.field, hour)
+  landscape.draw_sky(edit picture, camera, daylight_used)
+  landscape.draw_ground(edit picture, camera, trip.field, daylight_used)
   draw_landmarks(edit picture, camera, trip)
   draw_rover(edit picture, camera, trip, hubs)
   for pair in Pair.all {

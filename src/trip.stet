@@ -29,10 +29,10 @@ pub type Trip {
   claim every method { @rover.origin == old @rover.origin }
 
 // How far before a place the rover starts, to have another go at it.
-const run_up = 5 * meter
+const practice_lead = 5 * meter
 
 // Where to start for another go at `place`. That's never behind the usual start, and always leaves
-// a whole run-up to the ridge.
+// the whole lead before the ridge.
 pub fn origin_before(place: Int) -> Int {
   claim 5_000_000 <= goal - result <= 116_000_000
   claim result
@@ -44,7 +44,7 @@ pub fn origin_before(place: Int) -> Int {
       place - 5_000_000
     }
 
-  max(min(place, goal) - run_up, start)
+  max(min(place, goal) - practice_lead, start)
 }
 
 // The rover starts at `origin`.
