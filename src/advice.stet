@@ -28,9 +28,8 @@ fn is_holding_back(contacts: [Contact; 3], pair: Pair) -> Bool {
 
 // Whether the rover will be past a crawl in a second, if the controls are left alone.
 fn is_pulling_away(trip: Trip) -> Bool {
-  var rover = copy trip.rover, field = copy trip.field
-  for _ in 0..ticks_per_second { rover.step(edit field, trip.controls) }
-  rover.speed * trip.controls.throttle.sign() >= crawl
+  ahead = trip.rover.look_ahead(trip.field, trip.controls, ticks_per_second)
+  ahead.speed * trip.controls.throttle.sign() >= crawl
 }
 
 pub fn advise(trip: Trip) -> Advice? {

@@ -90,15 +90,10 @@ fn Hole.backing_distance(self) -> Int {
   backing_distances[@times_backed_up % backing_distances.size]
 }
 
-// Tries the rest of a charge on a copy of the run.
+// Whether the rest of this charge will end the hole, or the run, soon enough.
 fn Hole.will_get_out(self, rover: Rover, field: Field, controls: Controls) -> Bool {
-  var ahead = copy rover, sand = copy field
-  for _ in 0..ticks_to_grind_out {
-    ahead.step(edit sand, controls)
-    if ahead.x >= min(@spot + clear_ahead, goal) { return true }
-  }
-
-  false
+  clear = min(@spot + clear_ahead, goal)
+  rover.look_ahead(field, controls, ticks_to_grind_out, stop_at: clear).x >= clear
 }
 
 // What has to change before the controls are set for rocking, if anything.

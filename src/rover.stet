@@ -251,3 +251,21 @@ fn Rover.move_within(edit self, field: Field) -> Int {
   @traveled += moved.abs()
   moved
 }
+
+// The rover as it would be after `ticks` with these controls, or on the tick when it first reaches
+// `stop_at`. This drives a copy on sand of its own, so the run is left as it is.
+pub fn Rover.look_ahead(
+  self,
+  field: Field,
+  controls: Controls,
+  ticks: Int,
+  stop_at: Int? = none,
+) -> Rover {
+  var ahead = copy self, sand = copy field
+  for _ in 0..ticks {
+    ahead.step(edit sand, controls)
+    if stop_at is some(x) and ahead.x >= x { break }
+  }
+
+  ahead
+}

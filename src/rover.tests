@@ -83,6 +83,18 @@ test "the brakes hold on a slope, but with every pair off the rover rolls down i
   expect bench.rover.x < start - 500 * millimeter
 }
 
+test "looking ahead gives the rover as it will be, and can stop at a place" {
+  var bench = Bench.new(flat(:drift))
+  (controls, place) = (Controls { throttle: 3 }, start + meter)
+  later = bench.rover.look_ahead(bench.field, controls, 10 * ticks_per_second)
+  stopped = bench.rover.look_ahead(bench.field, controls, 10 * ticks_per_second, stop_at: place)
+
+  var waited = copy bench
+  waited.hold(3, 10s)
+  while bench.rover.x < place { bench.hold(3, 20ms) }
+  expect later == waited.rover and stopped == bench.rover and stopped.x < later.x
+}
+
 test "the rover stops at either end of the field" {
   var bench = Bench.new(flat(:rock))
   bench.hold(-10, 20s)
