@@ -70,6 +70,10 @@ pub fn App.scroll_log(edit self, columns: Int) {
   }
 }
 
+// Changes the run that the opening briefing describes. Unlike `start_over`, this stays on the
+// briefing, and leaves the best and its ghost to be read when the run starts.
+pub fn App.choose_season(edit self, season: Season) { @trip = Trip.new(@seed, season) }
+
 // Starts a new afternoon on untouched sand.
 pub fn App.start_over(edit self, seed: u32, season: Season, origin: Int = start) {
   claim @seed == seed and @trip == Trip.new(seed, season, origin)

@@ -9,7 +9,6 @@ import ./dashboard
 import ./pace { frame_time, ticks_per_frame, wait_for_terminal }
 import ./scene
 import ./text_styles { bold, key_line, warning }
-import ./trip { Trip }
 import ./trip_log
 
 // How long the end of a run stays on the screen before the log opens.
@@ -49,7 +48,7 @@ fn briefing_screen(edit app: App) {
   briefing.show(app.seed, app.trip.season, app.bests)
   key_line([("enter", "drive"), ("s", "season"), ("b", "bests"), ("q", "quit")])
   if is_page_closed() { app.start_over(app.seed, app.trip.season) }
-  if is_typed('s') { app.trip = Trip.new(app.seed, app.trip.season.next()) }
+  if is_typed('s') { app.choose_season(app.trip.season.next()) }
   if is_typed('b') { app.open_bests() }
 }
 
