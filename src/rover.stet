@@ -99,88 +99,78 @@ spec fn Rover.next_speed(self, contacts: [Contact; 3], controls: Controls) -> In
   if free > lost { free - lost } else if free < -lost { free + lost } else { 0 }
 }
 
-// Advances by one tick.
+// Advances by one tick. The rules are those of NOTES.md.
 pub fn Rover.step(edit self, edit field: Field, controls: Controls) {
+  spec was = old self
+
+  // Rules 1 and 2: no sand comes or goes, and no trace of a rut is wiped out.
   claim follows_from(old field, field)
 
-  // Sand stays where it is unless a pair is spinning close to it.
+  // Rule 2: sand stays where it is unless a pair is spinning close to it.
   claim every index in 0..field.columns.size {
     is_undisturbed(old field, field, index)
       or any pair in Pair.all { @wheel(pair).can_disturb(@x + pair.offset, index) }
   }
 
-  // Nothing else about a column changes either, unless a pair is rolling over it.
+  // Rule 2: nothing else about a column changes either, unless a pair is rolling over it.
   claim every index in 0..field.columns.size {
     field.columns[index] == (old field).columns[index] or any pair in Pair.all {
       @wheel(pair).can_disturb(@x + pair.offset, index)
-        or (@x != old @x and is_over(@x + pair.offset, index))
+        or (@x != was.x and is_over(@x + pair.offset, index))
     }
   }
 
-  // A pair that was holding spins exactly when its motor pulls harder than it grips.
+  // Rule 3: a pair that was holding spins exactly when its motor pulls harder than it grips.
   claim every pair in Pair.all {
-    limit = (old self).contacts(old field)[Int(pair)].grip()
-    (old self).wheel(pair).is_spinning()
-      or @wheel(pair).is_spinning() == (controls.pull(pair, old @speed).abs() > limit)
+    limit = was.contacts(old field)[Int(pair)].grip()
+    was.wheel(pair).is_spinning()
+      or @wheel(pair).is_spinning() == (controls.pull(pair, was.speed).abs() > limit)
   }
 
-  // A pair that's switched off never starts to spin.
-  claim every pair in Pair.all {
-    if @wheel(pair).is_spinning() {
-      controls.is_powered(pair) or (old self).wheel(pair).is_spinning()
-    }
-  }
-
-  // If it's already spinning, it can only spin down.
-  claim every index in 0..3 {
-    controls.powered[index] or @wheels[index].slip.abs() <= (old @wheels)[index].slip.abs()
-  }
-
-  // The body's speed changes by just what the pairs, the slopes and friction give it, and it moves
-  // at that speed. Only an end of the field stops it otherwise.
+  // Rule 3: the body's speed changes by just what the pairs, the slopes and friction give it, and
+  // it moves at that speed. Only an end of the field stops it otherwise.
   claim {
-    speed = (old self).next_speed((old self).contacts(old field), controls)
-    x = old @x + speed / ticks_per_second
+    speed = was.next_speed(was.contacts(old field), controls)
+    x = was.x + speed / ticks_per_second
     if 4 * meter <= x <= field.columns.size * column_width - 4 * meter {
       @speed == speed and @x == x
     } else {
-      @speed == 0 and @x == old @x
+      @speed == 0 and @x == was.x
     }
   }
 
-  // The odometer is exact, and a pair that isn't spinning turns by just that much.
-  claim @traveled == old @traveled + (@x - old @x).abs()
+  // Rule 4: a pair that's switched off can only spin down, so it never starts to spin.
   claim every pair in Pair.all {
-    @wheel(pair).is_spinning()
-      or @wheel(pair).turned - (old self).wheel(pair).turned == @traveled - old @traveled
+    controls.is_powered(pair) or @wheel(pair).slip.abs() <= was.wheel(pair).slip.abs()
   }
 
-  // Each pair's rims go as far as the rover, plus their own slip. Either way counts as turning.
-  claim every index in 0..3 {
-    (was, now) = ((old @wheels)[index], @wheels[index])
-    now.rotation - was.rotation == @x - old @x + now.slip / ticks_per_second
-      and now.turned - was.turned == (now.rotation - was.rotation).abs()
+  // Rule 6: the odometer is exact.
+  claim @traveled == was.traveled + (@x - was.x).abs()
+
+  // Rule 6: each pair's rims go as far as the rover, plus their own slip. Either way is turning.
+  claim every pair in Pair.all {
+    (before, after) = (was.wheel(pair), @wheel(pair))
+    after.rotation - before.rotation == @x - was.x + after.slip / ticks_per_second
+      and after.turned - before.turned == (after.rotation - before.rotation).abs()
   }
 
-  // So a pair's turning differs from the distance traveled by no more than it slipped.
-  claim every index in 0..3 {
-    excess = @wheels[index].turned - (old @wheels)[index].turned - (@traveled - old @traveled)
-    excess.abs() * ticks_per_second <= @wheels[index].slip.abs()
+  // This follows from the last two, and is rule 6 as a player would put it. A pair's turning
+  // differs from the distance by no more than it slipped, and so not at all unless it's spinning.
+  claim every pair in Pair.all {
+    excess = @wheel(pair).turned - was.wheel(pair).turned - (@traveled - was.traveled)
+    excess.abs() * ticks_per_second <= @wheel(pair).slip.abs()
   }
 
   contacts = @contacts(field)
   @push_body(contacts, controls)
   moved = @move_within(field)
-  @roll(:rear, moved, edit field, contacts)
-  @roll(:middle, moved, edit field, contacts)
-  @roll(:front, moved, edit field, contacts)
-}
 
-// Turns a pair, and lets it work on the ground where it has come to.
-fn Rover.roll(edit self, pair: Pair, moved: Int, edit field: Field, contacts: [Contact; 3]) {
-  edit wheel = @wheels[Int(pair)]
-  wheel.turn(moved)
-  wheel.work_ground(edit field, @x + pair.offset, contacts[Int(pair)].load, moved != 0)
+  // Each pair turns, and works on the ground where it has come to.
+  for pair in Pair.all {
+    edit wheel = @wheels[Int(pair)]
+    wheel.turn(moved)
+    wheel.work_ground(edit field, @x + pair.offset, contacts[Int(pair)].load, moved != 0)
+  }
 }
 
 // What one pair does to the body. `push` is forward, and `friction` is against the motion.
