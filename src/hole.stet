@@ -60,6 +60,24 @@ fn is_digging_in(rover: Rover, field: Field, controls: Controls) -> Bool {
 
 // The hole that the rover is in after a tick, given the one that it was in before.
 pub fn hole_after(before: Hole?, rover: Rover, field: Field, controls: Controls) -> Hole? {
+  // A hole lasts until the rover is 3 m past its spot or 8 m short of it, whatever the controls. A
+  // new one is where the rover is.
+  claim if before is some(was) and -8_000_000 < rover.x - was.spot < 3_000_000 {
+    result?.spot == was.spot
+  } else {
+    result is none or result?.spot == rover.x
+  }
+
+  // Each hole counts its ticks from zero, whatever the controls.
+  claim if result is some(now) {
+    now.ticks == if before is some(was) and was.spot == now.spot { was.ticks + 1 } else { 0 }
+  }
+
+  // Rule 8: while it lasts, no tick takes back a request for a key.
+  claim if before is some(was) and result is some(now) and now.spot == was.spot {
+    not was.cue(controls).asks_for_key() or now.cue(controls) == was.cue(controls)
+  }
+
   if before is some(was) and -clear_behind < rover.x - was.spot < clear_ahead {
     var hole = was
     hole.ticks += 1

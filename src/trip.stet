@@ -77,50 +77,32 @@ fn after_step(take rover: Rover, take field: Field, controls: Controls) -> (Rove
   (rover, field)
 }
 
-// Advances by one tick.
+// Advances by one tick. The rules are those of NOTES.md.
 pub fn Trip.step(edit self) {
-  // Each tick uses up daylight, and nothing changes once the run is over.
-  claim if (old self).outcome() is none { @ticks == old @ticks + 1 } else { self == old self }
-  claim follows_from(old @field, @field)
+  spec was = old self
 
-  // A tick is one step of the rover with the player's controls, and so keeps that step's claims.
-  claim @controls == old @controls
-  claim if (old self).outcome() is none {
-    (@rover, @field) == after_step(old @rover, old @field, @controls)
-  }
-
-  // The hole, too, owes nothing to the season.
-  claim if (old self).outcome() is none {
-    @hole == hole_after(old @hole, @rover, @field, @controls)
-  }
-
-  // Those controls are recorded for this tick, and the earlier ticks keep theirs.
-  claim if (old self).outcome() is none { @recording.controls_at(old @ticks) == @controls }
-  claim every tick in 0..old @ticks {
-    @recording.controls_at(tick) == (old @recording).controls_at(tick)
-  }
-
-  // With no wheel spinning, every rut stays just as it is, whichever way the rover is going.
-  claim if not @rover.is_spinning() {
-    every index in 0..@field.columns.size { is_undisturbed(old @field, @field, index) }
-  }
-
-  // A hole lasts until the rover is 3 m past its spot or 8 m short of it, whatever the controls. A
-  // new one is where the rover is.
-  claim if old @hole is some(was) and -8_000_000 < @rover.x - was.spot < 3_000_000 {
-    @hole?.spot == was.spot
+  // Rules 5 and 9: nothing changes once the run is over. Until then, each tick uses up daylight,
+  // and is one step of the rover and of the hole, which go by the controls and never by the season.
+  claim if was.outcome() is not none {
+    self == was
   } else {
-    @hole is none or @hole?.spot == @rover.x or (old self).outcome() is not none
+    @ticks == was.ticks + 1
+      and @controls == was.controls
+      and (@rover, @field) == after_step(was.rover, was.field, @controls)
+      and @hole == hole_after(was.hole, @rover, @field, @controls)
+      and @recording.controls_at(was.ticks) == @controls
   }
 
-  // Each hole counts its ticks from zero, whatever the controls.
-  claim if (old self).outcome() is none and @hole is some(now) {
-    now.ticks == if old @hole is some(was) and was.spot == now.spot { was.ticks + 1 } else { 0 }
+  // Rule 9: the earlier ticks keep their recorded controls too, so a ghost can repeat the run.
+  claim every tick in 0..was.ticks {
+    @recording.controls_at(tick) == was.recording.controls_at(tick)
   }
 
-  // While it lasts, no tick takes back a request for a key.
-  claim if old @hole is some(was) and @hole is some(now) and now.spot == was.spot {
-    not was.cue(@controls).asks_for_key() or now.cue(@controls) == was.cue(@controls)
+  // These follow from the first claim and those of `Rover.step`, and are rules 1 and 2 for a run.
+  // No sand comes or goes, and with no wheel spinning every rut stays as it is, even in reverse.
+  claim follows_from(was.field, @field)
+  claim if not @rover.is_spinning() {
+    every index in 0..@field.columns.size { is_undisturbed(was.field, @field, index) }
   }
 
   if @outcome() is not none { return }
