@@ -108,7 +108,10 @@ test "quitting leaves a faster best that another game has saved, and says nothin
 const seeds: [u32; 3] = [7, 42, 186]
 
 // Saving doesn't replay a run, so these can stand for wins on any field.
-const runs = [late_run(0s, :summer), late_run(10s, :summer), late_run(10s, :autumn)]
+const steady_run = late_run(0s, :summer)
+const run_10s_late = late_run(10s, :summer)
+const autumn_run_10s_late = late_run(10s, :autumn)
+const runs = [steady_run, run_10s_late, autumn_run_10s_late]
 
 fn win_on(seed: u32, choice: Choice) -> Win {
   Win.of(seed, runs[choice]) else panic("each of them arrives")
