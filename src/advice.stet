@@ -2,6 +2,7 @@
 import ./field { column_width }
 import ./hole { Cue, rocking_throttle }
 import ./rover { Contact, crawl, end_margin }
+import ./stated
 import ./suspension { Pair }
 import ./trip { Trip }
 import ./units { ticks_per_second }
@@ -41,7 +42,7 @@ pub fn advise(trip: Trip) -> Advice? {
       } else if trip.controls.throttle == 0 {
         Advice.parked
       } else {
-        Advice.dug_in(hole.cue(trip.controls), hole.ticks >= 90 * 50)
+        Advice.dug_in(hole.cue(trip.controls), hole.ticks >= stated.seconds(90))
       }
   } else {
     result is not some(:dug_in(_, _))

@@ -1,4 +1,5 @@
 // What the player has set, and how hard that makes each motor pull.
+import ./stated
 import ./suspension { Pair }
 import ./units { millimeter }
 
@@ -59,7 +60,8 @@ claim every controls: Controls, one: Pair, other: Pair {
 // A motor's share fades to nothing as its rims reach 2.4 meters a second the way it's turning them.
 pub spec fn Controls.faded_share(self, pair: Pair, rim_speed: Int) -> Int {
   speed = if @throttle < 0 { -rim_speed } else { rim_speed }
-  @share(pair) * (2_400_000 - max(0, min(speed, 2_400_000))) / 2_400_000
+  @share(pair) * (stated.free_speed() - max(0, min(speed, stated.free_speed())))
+    / stated.free_speed()
 }
 
 // The pull of this pair's motor while its rims are moving at `rim_speed`.

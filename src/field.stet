@@ -1,5 +1,6 @@
 // The ground, as a row of columns of sand on bedrock. Only this module can move the sand.
 import ./ground { Ground }
+import ./stated
 import ./units { millimeter, slope_scale }
 
 pub const column_width = 100 * millimeter
@@ -58,7 +59,7 @@ pub fn Column.ground(self) -> Ground {
   claim if @stirred == 0 and @sand > 0 { result == @original_ground }
 
   // Neither a rut nor a pile of 3 cm looks untouched, nor one that has been leveled again.
-  claim if @is_churned() or (@sand - @original_sand).abs() * unit_height >= 30 * millimeter {
+  claim if @is_churned() or (@sand - @original_sand).abs() * unit_height >= stated.churned_depth() {
     @is_churned() and if @sand == 0 { result is :rock } else { result is :churned | :packed }
   }
 
@@ -185,12 +186,13 @@ fn Field.column_to_scoop(self, hub: Int) -> Int {
 // Takes at most one unit of sand from beneath a wheel that's spinning toward `direction`, and drops
 // it on the other side.
 fn Field.throw_unit(edit self, hub: Int, direction: Direction) {
+  // Sand leaves only from under the wheel, and lands only behind its spin.
   claim every index in 0..@columns.size {
     gained = @columns[index].sand - (old @columns)[index].sand
     ahead = (if direction is :forward { index - hub } else { hub - index }) * column_width
     gained == 0
-      or (gained == -1 and ahead.abs() <= 200 * millimeter)
-      or (gained == 1 and ahead == -500 * millimeter)
+      or (gained == -1 and ahead.abs() <= stated.scoop_radius())
+      or (gained == 1 and ahead == -stated.throw_distance())
   }
 
   source = @column_to_scoop(hub)

@@ -3,6 +3,7 @@ import ./controls { Controls }
 import ./dunes { goal }
 import ./field { Field }
 import ./rover { Rover }
+import ./stated
 import ./suspension { Pair }
 import ./units { meter, millimeter, ticks_per_second }
 
@@ -62,7 +63,8 @@ fn is_digging_in(rover: Rover, field: Field, controls: Controls) -> Bool {
 pub fn hole_after(before: Hole?, rover: Rover, field: Field, controls: Controls) -> Hole? {
   // A hole lasts until the rover is 3 m past its spot or 8 m short of it, whatever the controls. A
   // new one is where the rover is.
-  claim if before is some(was) and -8_000_000 < rover.x - was.spot < 3_000_000 {
+  claim if before is some(was)
+      and -stated.clear_behind() < rover.x - was.spot < stated.clear_ahead() {
     result?.spot == was.spot
   } else {
     result is none or result?.spot == rover.x
@@ -121,12 +123,14 @@ fn setup_cue(controls: Controls) -> Cue? {
 }
 
 pub fn Hole.cue(self, controls: Controls) -> Cue {
+  spec are_all_on = not controls.powered.has(false)
+
   // It asks for just what's missing, and knows which way the throttle is.
   claim match result {
-    :switch_all_on => controls.powered.has(false)
-    :set_throttle => not controls.powered.has(false) and controls.throttle.abs() != 6
-    :keep_charging | :back_up => not controls.powered.has(false) and controls.throttle == 6
-    :keep_backing | :charge => not controls.powered.has(false) and controls.throttle == -6
+    :switch_all_on => not are_all_on
+    :set_throttle => are_all_on and controls.throttle.abs() != stated.rocking_throttle()
+    :keep_charging | :back_up => are_all_on and controls.throttle == stated.rocking_throttle()
+    :keep_backing | :charge => are_all_on and controls.throttle == -stated.rocking_throttle()
   }
 
   if setup_cue(controls) is some(cue) { return cue }

@@ -2,6 +2,7 @@
 import ./controls { Controls }
 import ./field { Field, column_width, follows_from, is_undisturbed }
 import ./ground { Ground, Load, grip, rolling_resistance }
+import ./stated
 import ./suspension { Pair, Stance, mass, per_pair }
 import ./units { meter, millimeter, slope_scale, ticks_per_second }
 import ./wheel { Wheel, is_over, speed_change }
@@ -64,15 +65,22 @@ pub fn Rover.contacts(self, field: Field) -> [Contact; 3] {
   })
 }
 
+// These spec functions work the physics out again, apart from the code and its constants, so that a
+// slip in either shows.
+
 // A newton changes the speed of 900 kg by 200/9 micrometers a second, in one tick.
 spec fn speed_from(force: Int) -> Int { force * 200 / 9 }
 
-// What the slope under a pair does to the body. It's negative on a climb.
+// What the slope under a pair, in thousandths, does to the body. It's negative on a climb.
 spec fn gravity(contact: Contact) -> Int { -(contact.load * contact.slope / 1000) }
 
+// The ground's resistance is a percentage of the load.
 spec fn rolling(contact: Contact) -> Int { contact.load * contact.ground.resistance / 100 }
 
-spec fn plowing(speed: Int) -> Int { 1300 * ((speed / 1000) * (speed / 1000)) / 1_000_000 }
+// The drag grows with the square of the speed, which is taken in whole millimeters a second.
+spec fn plowing(speed: Int) -> Int {
+  stated.drag() * ((speed / 1000) * (speed / 1000)) / 1_000_000
+}
 
 spec fn Rover.traction(self, pair: Pair, contact: Contact, controls: Controls) -> Int {
   wheel = @wheels[Int(pair)]
@@ -132,7 +140,7 @@ pub fn Rover.step(edit self, edit field: Field, controls: Controls) {
   claim {
     speed = was.next_speed(was.contacts(old field), controls)
     x = was.x + speed / ticks_per_second
-    if 4 * meter <= x <= field.columns.size * column_width - 4 * meter {
+    if stated.end_margin() <= x <= field.columns.size * column_width - stated.end_margin() {
       @speed == speed and @x == x
     } else {
       @speed == 0 and @x == was.x

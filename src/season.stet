@@ -1,4 +1,5 @@
 // The seasons, which differ only in how long the afternoon lasts.
+import ./stated
 import ./units { ticks_per_second }
 
 // The afternoon lasts `minutes` of play. `in_words` is how the briefing says that.
@@ -15,12 +16,11 @@ const clock_pace = 90
 
 pub fn Season.afternoon_ticks(self) -> Int {
   // The briefing and README.md give these figures.
-  claim result
-    == 50 * match self {
-      :summer => 360
-      :autumn => 240
-      :winter => 180
-    }
+  claim result == match self {
+    :summer => stated.minutes(6)
+    :autumn => stated.minutes(4)
+    :winter => stated.minutes(3)
+  }
 
   @minutes * 60 * ticks_per_second
 }

@@ -6,10 +6,11 @@ import ./hole { Hole, hole_after }
 import ./recording { Recording }
 import ./rover { Rover }
 import ./season { Season, clock_at }
+import ./stated
 import ./units { meter, ticks_per_second }
 
 // README.md gives this distance, and its times count on this many ticks.
-claim goal - start == 116_000_000 and ticks_per_second == 50
+claim goal - start == stated.crossing() and ticks_per_second == stated.seconds(1)
 
 pub type Outcome = arrived | nightfall
 
@@ -34,14 +35,14 @@ const practice_lead = 5 * meter
 // Where to start for another go at `place`. That's never behind the usual start, and always leaves
 // the whole lead before the ridge.
 pub fn origin_before(place: Int) -> Int {
-  claim 5_000_000 <= goal - result <= 116_000_000
+  claim stated.practice_lead() <= goal - result <= stated.crossing()
   claim result
     == if place >= goal {
-      goal - 5_000_000
-    } else if place - 5_000_000 <= start {
+      goal - stated.practice_lead()
+    } else if place - stated.practice_lead() <= start {
       start
     } else {
-      place - 5_000_000
+      place - stated.practice_lead()
     }
 
   max(min(place, goal) - practice_lead, start)

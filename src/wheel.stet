@@ -1,6 +1,7 @@
 // One pair of wheels: whether it holds or spins, and what that does to the sand.
 import ./field { Direction, Field, column_at, column_width, follows_from, is_undisturbed }
 import ./ground { Ground, Load, grip }
+import ./stated
 import ./units { meter, millimeter, ticks_per_second }
 
 // How hard a pair is to spin up, as a mass in kilograms at its rims.
@@ -34,7 +35,8 @@ pub fn Wheel.is_spinning(self) -> Bool { @slip != 0 }
 // the way that it's slipping, and loses up to a fifth of its grip.
 pub spec fn Wheel.push(self, pull: Int, limit: Int) -> Int {
   if @slip == 0 { return max(-limit, min(pull, limit)) }
-  traction = limit * (100 - 20 * min(@slip.abs(), 600 * millimeter) / (600 * millimeter)) / 100
+  lost_percent = stated.spin_penalty() * min(@slip.abs(), stated.full_spin()) / stated.full_spin()
+  traction = limit * (100 - lost_percent) / 100
   if @slip > 0 { traction } else { -traction }
 }
 
@@ -79,9 +81,9 @@ pub fn Wheel.turn(edit self, moved: Int) {
 }
 
 // Whether this pair, at `x`, may move the sand in the column at `index`. The distance is to the
-// column's middle. It's written out here so that the code can't widen it unnoticed.
+// column's middle.
 pub spec fn Wheel.can_disturb(self, x: Int, index: Int) -> Bool {
-  @slip != 0 and (index * column_width + column_width / 2 - x).abs() <= 1050 * millimeter
+  @slip != 0 and (index * column_width + column_width / 2 - x).abs() <= stated.reach()
 }
 
 // Whether `x` is over the column at `index`.

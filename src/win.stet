@@ -4,6 +4,7 @@ import crc
 import ./dunes { goal }
 import ./recording { Recording }
 import ./season { Season }
+import ./stated
 import ./trip { Trip }
 
 // Other modules can only get one from a trip that has arrived, or from saved bytes.
@@ -27,7 +28,7 @@ pub fn Win.of(seed: u32, trip: Trip) -> Win? {
 
   // A win has crossed the whole field.
   claim result is none
-    or (trip.rover.origin == goal - 116_000_000 and trip.rover.traveled >= 116_000_000)
+    or (trip.rover.origin == goal - stated.crossing() and trip.rover.traveled >= stated.crossing())
 
   // A shorter run would beat a real crossing, and its ghost would set off from the wrong place.
   if trip.outcome() != :arrived or not trip.is_from_usual_start() { return none }
