@@ -172,11 +172,11 @@ pub fn Rover.step(edit self, edit field: Field, controls: Controls) {
   contacts = @contacts(field)
   @push_body(contacts, controls)
   moved = @move_within(field)
+  for edit wheel in @wheels { wheel.turn(moved) }
 
-  // Each pair turns, and works on the ground where it has come to.
+  // Each pair works on the ground where it has come to.
   for pair in Pair.all {
     edit wheel = @wheels[Int(pair)]
-    wheel.turn(moved)
     wheel.work_ground(edit field, @x + pair.offset, contacts[Int(pair)].load, moved != 0)
   }
 }
