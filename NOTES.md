@@ -34,6 +34,8 @@
 - The brakes work on every pair that isn't spinning, whether it's on or off, from the tick after it
   stops spinning. With every pair off and the throttle open, the rover coasts.
 - Every run starts on untouched sand.
+- A pair's motor pulls less as it speeds up. A spinning pair drops its sand half a meter behind its spin,
+  and a rut or a pile of 3 cm counts as churned.
 - Crust that's dug into becomes churned sand. Thin sand can be dug down to rock, which can't be dug.
 - A wheel can't throw sand onto a pile that's 18 cm above it, so a hole stops getting deeper.
   Spinning each way by turns digs further, to half a meter or so.
@@ -57,12 +59,13 @@
 
 ### Screens and keys
 - The clock stops during the briefing, the help, the trip log and the list of bests.
+- Night falls at 21:00 in summer, 18:00 in autumn and 16:30 in winter.
 - The season changes only by s, which starts a new run. The help page is never the opening briefing,
   even before the rover has moved.
 - When v would start at or behind the usual start, it does just what t does. Every other way to start
   uses the usual start.
-- A run from further along has no gap to the ghost, and its log says "Not timed". It stays practice even
-  if I back up to the usual start. The header's track still stands for the whole field.
+- A run from further along has no gap to the ghost, and its log says where it started and "Not timed".
+  It stays practice even if I back up to the usual start. The header's track stands for the whole field.
 - The distance traveled is horizontal, and includes backing up. The log rounds distances up to a
   tenth of a meter.
 - A pair that spins against the rover's motion can turn less than the distance traveled. "Spun away"

@@ -44,6 +44,23 @@ fn Game.expect_to_be_talked_out(edit self) {
   expect not @line().contains("Dug in!")
 }
 
+test "the first run in README.md goes as it says, however quickly the keys are pressed" {
+  pause = each(0s, 200ms, 400ms, 1s)
+  var game = Game.driving(42, :summer)
+  expect game.line() == "The brakes are on. Press → to drive."
+  for _ in 0..10 {
+    game.press(right)
+    game.skip(pause)
+  }
+
+  game.skip(10s)
+  expect game.line() == "Dug in! Set the throttle to 6."
+  game.press(left.repeat(4))
+  game.expect_to_be_talked_out()
+  game.press("l")
+  game.expect_to_show(["Deepest rut"])
+}
+
 test "while I rock in a hole, the line is only about getting out" {
   var game = Game.in_a_hole()
   game.press(left.repeat(4))
