@@ -83,7 +83,7 @@ The game moves in ticks, 50 to a second. `stet prove` shows that these things ho
 doesn't crash, whatever the field and the controls.
 
 - The amount of sand never changes. Sand moves only within about a meter of a spinning pair, which
-  scoops from beneath itself and throws behind. Churned ground never looks untouched again.
+  scoops from beneath itself and throws behind. Once ground is churned, it always counts as churned.
 - A pair's grip comes from its load and the ground under it. It never drives or brakes harder than that,
   and it starts to spin just when its motor pulls harder. The loads add up to the rover's weight.
 - The pairs that are on share the power equally, and a pair that's off gets none.
