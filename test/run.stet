@@ -14,9 +14,10 @@ fn save_bests() {
   trip.controls = Controls { throttle: 5 }
   while trip.outcome() is none { trip.step() }
   saved = (Win.of(186, trip) else panic("steady didn't get across")).encode()
-  io.make_folders("data/six-wheels")
-  io.save("data/six-wheels/186.best", saved)
-  io.save("data/six-wheels/7.best", saved[..saved.size / 2])
+  folder: Path = "data/six-wheels"
+  io.make_folders(folder)
+  io.save("{folder}/186.best", saved)
+  io.save("{folder}/7.best", saved[..saved.size / 2])
 }
 
 fn main() {
